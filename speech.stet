@@ -1,0 +1,150 @@
+// Scores how much of a stream is sustained speech.
+//
+// The stream is brought down to 4 kHz and judged every 10 ms, however it's divided into frames. A
+// block is speech if it passes three tests, each of which rules out one kind of noise:
+// - It's well above the quietest moment of the last half second, which hum and fans never are.
+// - It repeats at the pitch of a voice, which clatter and breath don't.
+// - So did the blocks just before it, and the sound has held its level, unlike a ringing key or
+//   cup.
+
+import math
+
+pub type SampleRate = Int where 8000 <= it <= 192_000
+
+// Somebody is `speaking` through the gaps between words, and then `pausing` for a while.
+pub type Activity = silent | pausing | speaking
+
+// The loudness of speech, averaged over about a second, in thousandths of a decibel above the
+// quietest that counts. Anything but speech counts as zero.
+pub type Score = Int where 0 <= it <= max_score
+
+// Beyond this, shouting earns nothing more.
+const max_score = 30_000
+
+const analysis_rate = 4000
+const block_size = 40
+const block_time = 10ms
+const window_size = 2 * block_size
+
+// Voices are pitched from about 67 to 400 Hz. A higher one also repeats at a multiple of its
+// period.
+const min_period = 10
+const max_period = 60
+const history_size = window_size + max_period
+
+// After the filter, this is a 500 Hz tone that peaks 55 dB below full scale.
+const min_power: F32 = 20_000.0
+const min_power_over_background: F32 = 4.0
+
+// Noise seldom stays above 0.45, and a voice in a room with an echo is often below 0.7.
+const min_periodicity: F32 = 0.5
+
+// A sound is dying away if a block has less than this share of the power of the one before.
+const min_held_power: F32 = 0.8
+
+const background_blocks = 50
+const sustained_blocks = 4
+const score_blocks = 128
+
+const word_gap = 300ms
+const longest_pause = 1s
+
+pub type Detector {
+  sample_rate: SampleRate,
+
+  // The input that will be averaged into the next sample at the analysis rate.
+  phase: Int = 0,
+  sum: Int = 0,
+  count: Int = 0,
+
+  // The filter's last inputs, newest first, and its outputs, oldest first. The last block of the
+  // history is being filled.
+  taps: [F32; 4] = [0.0; 4],
+  history: [F32; history_size] = [0.0; history_size],
+  filled: Int = 0,
+
+  // The power of recent blocks, oldest first. It starts high, so that a hum that's there from the
+  // start is taken as the background at once.
+  powers: [F32; background_blocks] = [F32.infinity(); background_blocks],
+
+  voiced_blocks: Int = 0,
+  since_speech: Duration = longest_pause,
+  pub readonly score: Score = 0,
+}
+
+pub fn Detector.new(sample_rate: SampleRate) -> Detector { Detector { sample_rate } }
+
+pub fn Detector.activity(self) -> Activity {
+  if @since_speech < word_gap { return :speaking }
+  if @since_speech < longest_pause { :pausing } else { :silent }
+}
+
+// Takes in the stream's next samples.
+pub fn Detector.hear(edit self, samples: [i16]) {
+  var phase = @phase, sum = @sum, count = @count
+  for sample in samples {
+    (phase, sum, count) = (phase + analysis_rate, sum + sample, count + 1)
+    if phase >= @sample_rate {
+      @filter(F32(sum) / F32(count))
+      (phase, sum, count) = (phase - @sample_rate, 0, 0)
+    }
+  }
+
+  (@phase, @sum, @count) = (phase, sum, count)
+}
+
+// Lets time pass without speech. A stall isn't passed to `hear` as zeros, because a hum would stand
+// out from those when it came back.
+pub fn Detector.pass_time(edit self, time: Duration) {
+  @since_speech += time
+  if @activity() is :silent { @score = 0 }
+}
+
+// Favors the band around 600 Hz, where vowels are strongest, over mains hum and any DC offset.
+fn Detector.filter(edit self, input: F32) {
+  @history[history_size - block_size + @filled] = input + @taps[0] - @taps[2] - @taps[3]
+  @taps = [input, @taps[0], @taps[1], @taps[2]]
+  @filled = (@filled + 1) % block_size
+  if @filled == 0 {
+    @judge_block()
+    @history.copy_items(block_size, 0, history_size - block_size)
+  }
+}
+
+fn Detector.judge_block(edit self) {
+  window = @history[max_period..]
+  power = math.dot(window, window) / F32(window_size)
+  @powers.copy_items(1, 0, background_blocks - 1)
+  @powers[background_blocks - 1] = power
+
+  // A syllable may die away once it has counted as speech, but a ring does so from its start.
+  was_speech = @voiced_blocks == sustained_blocks
+  holds_level = power >= min_held_power * @powers[background_blocks - 2]
+  is_voiced = power >= min_power
+    and (was_speech or holds_level)
+    and @powers.any(earlier => power >= earlier * min_power_over_background)
+    and has_pitch(@history)
+  @voiced_blocks = if is_voiced { min(@voiced_blocks + 1, sustained_blocks) } else { 0 }
+
+  is_speech = @voiced_blocks == sustained_blocks
+  block_score = if is_speech { loudness(power) } else { 0 }
+  @score = (@score * (score_blocks - 1) + block_score) / score_blocks
+  if is_speech { @since_speech = 0s } else { @pass_time(block_time) }
+}
+
+fn loudness(power: F32) -> Score {
+  (10_000.0 * (power / min_power).log10()).to_int_clamped(0, max_score)
+}
+
+// Returns whether the newest window is much like the one a period earlier, for any voice's period.
+fn has_pitch(history: [F32; history_size]) -> Bool {
+  window = history[max_period..]
+  energy = math.dot(window, window)
+  for period in min_period..=max_period {
+    earlier = history[max_period - period..history_size - period]
+    mean_energy = (energy + math.dot(earlier, earlier)) / 2.0
+    if math.dot(window, earlier) >= min_periodicity * mean_energy { return true }
+  }
+
+  false
+}

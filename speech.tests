@@ -1,0 +1,77 @@
+import ./signals { breath, clink, hum, silence, talk, together, typing }
+
+fn after(samples: [i16]) -> Detector {
+  var detector = Detector(8000)
+  detector.hear(samples)
+  detector
+}
+
+fn ms_until_speech(samples: [i16], rate: SampleRate = 8000) -> Int? {
+  var detector = Detector(rate), heard = 0
+  for chunk in samples.chunks(rate / 100) {
+    detector.hear(chunk)
+    heard += chunk.size
+    if detector.activity() is not :silent { return heard * 1000 / rate }
+  }
+
+  none
+}
+
+test "a voice is noticed quickly, at any pitch, level and sample rate" {
+  rate = each(8000, 11_025, 44_100, 48_000)
+  voice = talk(200, each(500.0, 30_000.0), each(80.0, 140.0, 230.0, 420.0), rate)
+  expect ms_until_speech(silence(100, rate) + voice, rate) is some(ms) and 140 <= ms <= 180
+}
+
+test "typing isn't speech, however fast or loud" {
+  keys = typing(2000, each(2000.0, 32_000.0), each(3.0, 8.0, 14.0, 25.0))
+  expect ms_until_speech(silence(105) + keys) is none
+}
+
+test "hum isn't speech, even with typing over it" {
+  noise = hum(2000, pitch: each(50.0, 60.0, 100.0, 120.0))
+  expect ms_until_speech(noise) is none
+  expect ms_until_speech(together(noise, typing(2000))) is none
+}
+
+test "a cup, breath and a faint murmur aren't speech" {
+  expect ms_until_speech(silence(100 + each(0..10)) + clink(500)) is none
+  expect ms_until_speech(breath(3000)) is none
+  expect ms_until_speech(talk(1000, 50.0)) is none
+}
+
+test "a hum that starts suddenly is soon ignored" {
+  expect after(silence(500) + hum(1600, pitch: 100.0)).activity() == :silent
+}
+
+test "a hum that comes back after a stall isn't speech" {
+  var detector = after(hum(1000, pitch: 100.0))
+  detector.pass_time(2s)
+  detector.hear(hum(300, pitch: 100.0))
+  expect detector.activity() == :silent
+}
+
+test "a voice is heard over hum or typing" {
+  noise = each(hum(2000, 2000.0), typing(2000, 8000.0, 6.0))
+  expect after(together(talk(2000), noise)).activity() == :speaking
+}
+
+test "long speech scores above a loud word, and near speech above distant" {
+  expect after(talk(2000)).score > 2 * after(talk(250, 30_000.0)).score
+  expect after(talk(2000)).score > 2 * after(talk(2000, 400.0)).score
+}
+
+test "a speaker who stops is pausing, and then silent" {
+  expect after(talk(1000) + silence(250)).activity() == :speaking
+  expect after(talk(1000) + silence(each(350, 950))).activity() == :pausing
+
+  finished = after(talk(1000) + silence(1050))
+  expect finished.activity() == :silent and finished.score == 0
+}
+
+test "how the stream is divided makes no difference" {
+  voice = talk(500)
+  var detector = Detector(8000)
+  for chunk in voice.chunks(each(1, 7, 333)) { detector.hear(chunk) }
+  expect detector == after(voice)
+}
