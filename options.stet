@@ -1,0 +1,71 @@
+// What the caller chooses about a meeting, and the sizes and times that follow from it.
+
+import ./floor { FadeStep }
+import ./sound { FrameSize, full_gain }
+import ./speech { SampleRate }
+
+pub data Options {
+  // Samples per second, from 8,000 to 192,000. Every stream and mix is 16-bit mono at this rate.
+  sample_rate: u32 = 48_000,
+
+  // The length of a frame, from 1 to 120 ms. It has to be a whole number of samples.
+  frame_ms: u32 = 10,
+
+  // How many people can be heard at once, counting those who are fading.
+  max_speakers: u32 = 3,
+
+  // How long a frame may be held back for somebody whose samples are late.
+  allowance_ms: u32 = 40,
+
+  // How long a speaker takes to fade in or out.
+  fade_ms: u32 = 20,
+
+  // How much of one participant's audio can wait to be mixed. It has to cover the allowance and two
+  // frames, and should have room for the largest burst on top of that.
+  buffer_ms: u32 = 500,
+}
+
+export fn default_options() -> Options { Options {} }
+
+pub type BadOption = sample_rate | frame_ms | max_speakers | buffer_ms
+
+export fn BadOption.message(self) -> Text {
+  match self {
+    :sample_rate => "sample_rate has to be from 8000 to 192000"
+    :frame_ms => "frame_ms has to be from 1 to 120, and a whole number of samples"
+    :max_speakers => "max_speakers has to be at least 1"
+    :buffer_ms => "buffer_ms has to cover allowance_ms and two frames"
+  }
+}
+
+// Options that have been checked. Sizes are in samples.
+pub data Plan {
+  sample_rate: SampleRate,
+  frame_size: FrameSize,
+  frame_time: Duration,
+  max_speakers: Size,
+  allowance: Duration,
+  fade_step: FadeStep,
+  buffer_size: Size,
+} where allowance >= 0s
+
+pub fn Plan.new(options: Options) -> Plan fails BadOption {
+  sample_rate = SampleRate.of(options.sample_rate) else fail :sample_rate
+  frame_size = FrameSize.of(sample_rate * options.frame_ms / 1000) else fail :frame_ms
+  if options.frame_ms > 120 or sample_rate * options.frame_ms % 1000 != 0 { fail :frame_ms }
+  if options.max_speakers == 0 { fail :max_speakers }
+
+  // With less, waiting for one participant would overflow the others' buffers.
+  if options.buffer_ms < options.allowance_ms + 2 * Int(options.frame_ms) { fail :buffer_ms }
+
+  fade_size = sample_rate * options.fade_ms / 1000
+  Plan {
+    sample_rate,
+    frame_size,
+    frame_time: Duration.from_ms(options.frame_ms),
+    max_speakers: options.max_speakers,
+    allowance: Duration.from_ms(options.allowance_ms),
+    fade_step: if fade_size == 0 { full_gain } else { full_gain.ceil_div(fade_size) },
+    buffer_size: sample_rate * options.buffer_ms / 1000,
+  }
+}
