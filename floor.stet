@@ -27,6 +27,11 @@ pub fn Floor.new(max_speakers: Size, frame_size: FrameSize, fade_step: FadeStep)
 
 pub fn Floor.speakers(self) -> List<ParticipantId> { @seats.map(seat => seat.speaker) }
 
+// Takes a speaker's seat away with no fade.
+pub fn Floor.remove(edit self, speaker: ParticipantId) {
+  @seats.retain(seat => seat.speaker != speaker)
+}
+
 // Moves on to the next frame. A speaker with no bid has no audio to fade out, and goes at once.
 pub fn Floor.advance(edit self, bids: [Bid]) {
   for edit seat in @seats { seat.fade.start = seat.fade.gain_after(@frame_size) }

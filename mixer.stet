@@ -1,7 +1,88 @@
 // Mixes a meeting's uneven audio streams into a separate feed for each participant.
+//
+// The caller keeps the network, the codecs and the clock. Each `now` is a reading of one monotonic
+// clock of its own, from any origin.
 
-pub module
+import ./floor { Bid, Floor }
+import ./options { BadOption, Options, Plan }
+import ./sound { Mix, ParticipantId, Voice }
+import ./stream { Stream }
 
-import ./sound
+pub type RosterError = already_joined | not_joined
 
-pub type Mix = sound.Mix
+// One frame of the meeting.
+pub data Frame {
+  // A mix for each participant, in the order that they joined.
+  mixes: List<Mix>,
+
+  // Who has the floor. Nobody else is in any of the mixes.
+  speakers: List<ParticipantId>,
+}
+
+pub type Mixer {
+  plan: Plan,
+  streams: Map<ParticipantId, Stream> = Map(),
+  floor: Floor,
+
+  // When the next frame's time will have passed.
+  due: Duration,
+}
+
+// Begins a meeting with nobody in it. Its first frame is due one frame's length after `now`.
+export fn Mixer.new(options: Options, now: Duration) -> Mixer fails BadOption {
+  plan = Plan(options)
+  floor = Floor(plan.max_speakers, plan.frame_size, plan.fade_step)
+  Mixer { plan, floor, due: now + plan.frame_time }
+}
+
+// Adds a participant, who gets a mix in every frame that's pulled until they leave.
+export fn Mixer.join(edit self, id: ParticipantId) fails RosterError {
+  if @streams.has(id) { fail :already_joined }
+  @streams[id] = Stream(@plan)
+}
+
+// Removes a participant, along with any of their samples that haven't been mixed.
+export fn Mixer.leave(edit self, id: ParticipantId) fails RosterError {
+  if not @streams.has(id) { fail :not_joined }
+  @streams.retain((other, _) => other != id)
+  @floor.remove(id)
+}
+
+// Takes a participant's next samples, of any number. If their buffer overflows, its oldest samples
+// are dropped, and this returns how many.
+export fn Mixer.push(edit self, id: ParticipantId, samples: [i16]) -> Int fails RosterError {
+  edit stream = @streams.get(id) else fail :not_joined
+  stream.push(samples, @plan)
+}
+
+// Returns when `pull` will next give a frame. Another call, such as a push, can bring that forward.
+export fn Mixer.ready_at(self) -> Duration {
+  is_waiting = @streams.any((_, stream) => stream.is_awaited(@plan))
+  if is_waiting { @due + @plan.allowance } else { @due }
+}
+
+// Returns the next frame, if it's ready. Several can be, so call this until it returns none.
+export fn Mixer.pull(edit self, now: Duration) -> Frame? {
+  if now < @due or now < @ready_at() { return none }
+
+  for _, edit stream in @streams { stream.begin_frame(@plan) }
+  @floor.advance(@bids())
+  mixes = sound.mix(@voices(), @streams.keys(), @plan.frame_size)
+  for _, edit stream in @streams { stream.end_frame(@plan) }
+  @due += @plan.frame_time
+  Frame { mixes, speakers: @floor.speakers() }
+}
+
+fn Mixer.bids(self) -> List<Bid> {
+  @streams.filter_map((speaker, stream) => {
+    if not stream.has_frame(@plan) { return none }
+    Bid { speaker, activity: stream.detector.activity(), score: stream.detector.score }
+  })
+}
+
+fn Mixer.voices(self) -> List<Voice> {
+  @floor.seats.map(seat => {
+    input = @streams[seat.speaker].frame(@plan)
+    Voice { speaker: seat.speaker, samples: seat.fade.apply(input, @plan.frame_size) }
+  })
+}

@@ -1,0 +1,148 @@
+import ./signals { hum, silence, talk, typing }
+
+// A frame is 10 ms, the allowance 40 ms, and a fade 20 ms.
+const narrowband = Options { sample_rate: 8000 }
+const frame_size = 80
+
+// Its participants are numbered from 0.
+fn meeting(size: Size, options: Options = narrowband) -> Mixer {
+  var mixer = Mixer(options, 0s)
+  for id in 0..size { mixer.join(u64(id)) }
+  mixer
+}
+
+// Pushes each participant's input on time, and returns the frames.
+fn Mixer.play(edit self, inputs: [List<i16>]) -> List<Frame> {
+  List.filled_by(inputs[0].size / frame_size, number => {
+    for id, input in inputs { _ = @push(u64(id), input.chunk(number, frame_size)) }
+    @pull(@ready_at()) else panic("a frame is ready at the time that the mixer gave")
+  })
+}
+
+fn Mixer.pull_all(edit self, now: Duration) -> List<Frame> {
+  var frames = List<Frame>()
+  while @pull(now) is some(frame) { frames.push(frame) }
+  frames
+}
+
+fn heard_by(frames: [Frame], listener: ParticipantId) -> List<i16> {
+  mixes = frames.flat_map(frame => frame.mixes.filter(mix => mix.listener == listener))
+  mixes.flat_map(mix => mix.samples)
+}
+
+test "a speaker reaches the others unchanged, without the noise, and doesn't hear themselves" {
+  var mixer = meeting(3)
+  voice = talk(600)
+  frames = mixer.play([voice, typing(600), hum(600)])
+  expect heard_by(frames, 0) == silence(600)
+  expect heard_by(frames, each(1, 2))[800..] == voice[800..]
+}
+
+test "a speaker fades in, and fades out a second after they stop" {
+  var mixer = meeting(2)
+  voice = talk(500) + List.filled(12_000, i16(1600))
+  frames = mixer.play([voice])
+  heard = heard_by(frames, 1)
+
+  first = frame_size * (frames.find_where(frame => frame.speakers == [0]) else panic("unheard"))
+  for i in 0..160 {
+    expect (heard[first + i] - Int(voice[first + i]) * (i + 1) / 160).abs() <= 1
+  }
+
+  last = heard.find_last(1600) else panic("unheard")
+  expect 11_800 <= last <= 12_200
+  for i in 0..160 { expect (heard[last + i] - (1600 - 10 * i)).abs() <= 1 }
+  expect heard[last + 160..].all(sample => sample == 0)
+}
+
+test "of many who talk at once, the strongest few are mixed" {
+  var mixer = meeting(4, Options { ..narrowband, max_speakers: 2 })
+  inputs = [talk(500, 300.0), talk(500, pitch: 110.0), talk(500, 300.0), talk(500, pitch: 200.0)]
+  frames = mixer.play(inputs)
+  expect frames.all(frame => frame.speakers.size <= 2)
+  expect heard_by(frames, 0)[2000..] == signals.together(inputs[1], inputs[3])[2000..]
+  expect heard_by(frames, 1)[2000..] == inputs[3][2000..]
+}
+
+test "noise that starts loudly doesn't take the only seat from a speaker" {
+  var mixer = meeting(2, Options { ..narrowband, max_speakers: 1 })
+  voice = talk(2000, 2000.0)
+  noise = silence(1000) + each(typing(1000, 32_000.0), hum(1000, 32_000.0, 100.0))
+  expect heard_by(mixer.play([voice, noise]), 1)[800..] == voice[800..]
+}
+
+test "the sizes of the pushes make no difference" {
+  voice = talk(400)
+  var even = meeting(2), uneven = meeting(2)
+  for chunk in voice.chunks(each(1, 79, 81, 3200)) {
+    expect uneven.push(0, chunk) == 0 and uneven.push(0, []) == 0
+  }
+
+  expect uneven.pull_all(400ms) == even.play([voice])
+}
+
+test "a flood doesn't speed the meeting up, and its loss is reported" {
+  var mixer = meeting(1)
+  expect mixer.push(0, silence(600)) == 800
+  expect mixer.pull_all(9999us).size == 0
+  expect mixer.pull_all(10ms).size == 1
+  expect mixer.pull_all(-1h).size == 0
+}
+
+test "a frame waits for late samples, and goes as soon as they come" {
+  var mixer = meeting(2)
+  _ = mixer.play([silence(10), silence(10)])
+  _ = mixer.push(0, silence(10))
+  _ = mixer.push(1, silence(9))
+  expect mixer.pull(25ms) is none
+  _ = mixer.push(1, silence(1))
+  expect mixer.pull_all(25ms).size == 1
+}
+
+test "a stall holds the meeting up for the allowance, and only once" {
+  var mixer = meeting(2)
+  _ = mixer.play([silence(10), silence(10)])
+  _ = mixer.push(0, silence(200))
+  expect mixer.ready_at() == 60ms and mixer.pull(59_999us) is none
+
+  frames = mixer.pull_all(60ms)
+  expect heard_by(frames, each(0, 1)) == silence(50)
+  expect mixer.ready_at() == 70ms
+}
+
+test "a speaker is heard again straight after a stall" {
+  var mixer = meeting(2)
+  voice = talk(600)
+  _ = mixer.play([voice[..2400].list()])
+  expect heard_by(mixer.pull_all(400ms), 1) == silence(100)
+  expect heard_by(mixer.play([voice[2400..].list()]), 1)[160..] == voice[2560..]
+}
+
+test "frames keep coming when nobody sends anything" {
+  var mixer = meeting(each(0, 2))
+  expect mixer.pull_all(1s).size == 100
+}
+
+test "a participant gets mixes from joining until leaving" {
+  var mixer = meeting(3)
+  mixer.leave(0)
+  mixer.join(9)
+  expect mixer.pull_all(10ms)[0].mixes.map(mix => mix.listener) == [1, 2, 9]
+}
+
+test "a reused id inherits neither samples nor the floor" {
+  var mixer = meeting(2)
+  _ = mixer.play([talk(300)])
+  _ = mixer.push(0, talk(300))
+  mixer.leave(0)
+  mixer.join(0)
+  expect heard_by(mixer.play([hum(300)]), 1) == silence(300)
+}
+
+test "a call about the wrong participant is refused, and changes nothing" {
+  var mixer = meeting(1)
+  expect mixer.join(0) fails :already_joined
+  expect mixer.leave(1) fails :not_joined
+  expect mixer.push(1, [1]) fails :not_joined
+  expect mixer == meeting(1)
+}
