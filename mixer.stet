@@ -48,6 +48,20 @@ export fn Mixer.leave(edit self, id: ParticipantId) fails RosterError {
   @floor.remove(id)
 }
 
+// Silences a participant from the next frame that's pulled, with no fade. Their waiting samples are
+// thrown away, as are those that they push until they're unmuted. They still get a mix.
+export fn Mixer.mute(edit self, id: ParticipantId) fails RosterError {
+  edit stream = @streams.get(id) else fail :not_joined
+  stream.mute(@plan)
+  @floor.remove(id)
+}
+
+// Lets a participant be heard again. It does nothing if they aren't muted.
+export fn Mixer.unmute(edit self, id: ParticipantId) fails RosterError {
+  edit stream = @streams.get(id) else fail :not_joined
+  stream.unmute()
+}
+
 // Takes a participant's next samples, of any number. If their buffer overflows, its oldest samples
 // are dropped, and this returns how many.
 export fn Mixer.push(edit self, id: ParticipantId, samples: [i16]) -> Int fails RosterError {

@@ -143,6 +143,41 @@ test "a call about the wrong participant is refused, and changes nothing" {
   var mixer = meeting(1)
   expect mixer.join(0) fails :already_joined
   expect mixer.leave(1) fails :not_joined
+  expect mixer.mute(1) fails :not_joined
+  expect mixer.unmute(1) fails :not_joined
   expect mixer.push(1, [1]) fails :not_joined
   expect mixer == meeting(1)
+}
+
+test "a muted speaker is cut off at once, isn't waited for, and still hears the others" {
+  var mixer = meeting(2)
+  voice = talk(250)
+  _ = mixer.play([voice, voice])
+  mixer.mute(0)
+
+  frames = mixer.play([voice, voice])
+  expect heard_by(frames, 1) == silence(250)
+  expect heard_by(frames, 0) == voice
+
+  _ = mixer.push(1, silence(10))
+  expect mixer.ready_at() == 510ms
+}
+
+test "nothing from before an unmute is played after it" {
+  var mixer = meeting(2)
+  _ = mixer.play([talk(250)])
+  _ = mixer.push(0, talk(250))
+  mixer.mute(0)
+  _ = mixer.push(0, talk(250))
+  mixer.unmute(0)
+  expect heard_by(mixer.play([hum(500)]), 1) == silence(500)
+  expect heard_by(mixer.play([talk(500)]), 1)[2000..] == talk(500)[2000..]
+}
+
+test "unmuting somebody who isn't muted changes nothing" {
+  var mixer = meeting(1)
+  _ = mixer.play([talk(250)])
+  before = mixer
+  mixer.unmute(0)
+  expect mixer == before
 }

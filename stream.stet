@@ -4,11 +4,12 @@ import ./inbox { Inbox }
 import ./options { Plan }
 import ./speech { Detector }
 
-// A stream is `idle` before its first frame, and after it has missed one.
-pub type State = idle | flowing
-
 pub type Stream {
-  pub readonly state: State = :idle,
+  pub readonly is_muted: Bool = false,
+
+  // Whether the stream had the last frame in time.
+  pub readonly is_flowing: Bool = false,
+
   pub readonly inbox: Inbox = Inbox(),
   pub readonly detector: Detector,
 }
@@ -17,8 +18,13 @@ pub fn Stream.new(plan: Plan) -> Stream { Stream { detector: Detector(plan.sampl
 
 // Returns how many samples were dropped to make room.
 pub fn Stream.push(edit self, samples: [i16], plan: Plan) -> Int {
-  @inbox.add(samples, plan.buffer_size)
+  if @is_muted { 0 } else { @inbox.add(samples, plan.buffer_size) }
 }
+
+// Forgets all that the stream has been given, so that none of it can be played after an unmute.
+pub fn Stream.mute(edit self, plan: Plan) { self = Stream { ..Stream(plan), is_muted: true } }
+
+pub fn Stream.unmute(edit self) { @is_muted = false }
 
 pub fn Stream.has_frame(self, plan: Plan) -> Bool { @inbox.waiting().size >= plan.frame_size }
 
@@ -29,15 +35,14 @@ pub fn Stream.frame(self, plan: Plan) -> [i16] {
 }
 
 // Only a flowing stream is waited for, so a long stall holds the meeting up just once.
-pub fn Stream.is_awaited(self, plan: Plan) -> Bool { @state is :flowing and not @has_frame(plan) }
+pub fn Stream.is_awaited(self, plan: Plan) -> Bool { @is_flowing and not @has_frame(plan) }
 
 // Scores the frame that's about to be mixed.
 pub fn Stream.begin_frame(edit self, plan: Plan) {
-  if @has_frame(plan) {
-    @state = :flowing
+  @is_flowing = @has_frame(plan)
+  if @is_flowing {
     @detector.hear(@inbox.waiting()[..plan.frame_size])
   } else {
-    @state = :idle
     @detector.pass_time(plan.frame_time)
   }
 }
