@@ -4,6 +4,7 @@
 // clock of its own, from any origin.
 
 import ./floor { Bid, Floor }
+import ./notice { Notice }
 import ./options { BadOption, Options, Plan }
 import ./sound { Mix, ParticipantId, Voice }
 import ./stream { Stream }
@@ -17,12 +18,18 @@ pub data Frame {
 
   // Who has the floor. Nobody else is in any of the mixes.
   speakers: List<ParticipantId>,
+
+  // How that differs from the frame before. Those who left the floor come first.
+  notices: List<Notice>,
 }
 
 pub type Mixer {
   plan: Plan,
   streams: Map<ParticipantId, Stream> = Map(),
   floor: Floor,
+
+  // The speakers of the last frame, including any who have since left or been muted.
+  announced: List<ParticipantId> = [],
 
   // When the next frame's time will have passed.
   due: Duration,
@@ -84,7 +91,11 @@ export fn Mixer.pull(edit self, now: Duration) -> Frame? {
   mixes = sound.mix(@voices(), @streams.keys(), @plan.frame_size)
   for _, edit stream in @streams { stream.end_frame(@plan) }
   @due += @plan.frame_time
-  Frame { mixes, speakers: @floor.speakers() }
+
+  speakers = @floor.speakers()
+  notices = notice.between(@announced, speakers)
+  @announced = speakers
+  Frame { mixes, speakers, notices }
 }
 
 fn Mixer.bids(self) -> List<Bid> {

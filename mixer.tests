@@ -181,3 +181,28 @@ test "unmuting somebody who isn't muted changes nothing" {
   mixer.unmute(0)
   expect mixer == before
 }
+
+fn notices_in(frames: [Frame]) -> List<Text> {
+  frames.flat_map(frame => frame.notices.map(item => "{item.speaker} {item.change.name}"))
+}
+
+test "the notices follow the floor as it's handed on" {
+  var mixer = meeting(2, Options { ..narrowband, max_speakers: 1 })
+  frames = mixer.play([talk(500) + silence(2000), silence(750) + talk(500) + silence(1250)])
+  expect notices_in(frames) == ["0 took_floor", "0 left_floor", "1 took_floor", "1 left_floor"]
+  expect frames[85].speakers == [1]
+}
+
+type Exit = leave | mute | stall
+
+test "there's a notice when a speaker leaves, is muted or stalls" {
+  var mixer = meeting(1)
+  _ = mixer.play([talk(250)])
+  match each(Exit.all) {
+    :leave => mixer.leave(0)
+    :mute => mixer.mute(0)
+    :stall => {}
+  }
+
+  expect notices_in(mixer.pull_all(300ms)[..1]) == ["0 left_floor"]
+}
