@@ -89,10 +89,10 @@ export fn Mixer.pull(edit self, now: Duration) -> Frame? {
   for _, edit stream in @streams { stream.begin_frame(@plan) }
   @floor.advance(@bids())
   mixes = sound.mix(@voices(), @streams.keys(), @plan.frame_size)
-  for _, edit stream in @streams { stream.end_frame(@plan) }
+  speakers = @floor.speakers()
+  for id, edit stream in @streams { stream.end_frame(@plan, speakers.has(id)) }
   @due += @plan.frame_time
 
-  speakers = @floor.speakers()
   notices = notice.between(@announced, speakers)
   @announced = speakers
   Frame { mixes, speakers, notices }

@@ -206,3 +206,29 @@ test "there's a notice when a speaker leaves, is muted or stalls" {
 
   expect notices_in(mixer.pull_all(300ms)[..1]) == ["0 left_floor"]
 }
+
+fn Mixer.backlog_ms(self, id: ParticipantId) -> Int { @streams[id].inbox.waiting().size / 8 }
+
+test "a stream that a stall left behind catches up while it's unheard" {
+  var mixer = meeting(1)
+  _ = mixer.push(0, silence(400))
+  _ = mixer.play([silence(1000)])
+  expect mixer.backlog_ms(0) == 40
+}
+
+test "a speaker who is behind loses nothing" {
+  var mixer = meeting(2)
+  voice = talk(1400)
+  _ = mixer.push(0, voice[..3200])
+  expect heard_by(mixer.play([voice[3200..].list()]), 1)[800..] == voice[800..8000]
+}
+
+test "packets as large as the buffer aren't taken for being behind" {
+  var mixer = meeting(1)
+  for packet in 1..=3 {
+    expect mixer.push(0, silence(500)) == 0
+    _ = mixer.pull_all(500ms * packet - 10ms)
+    expect mixer.backlog_ms(0) == 10
+    _ = mixer.pull_all(500ms * packet)
+  }
+}

@@ -45,8 +45,10 @@ pub data Plan {
   frame_time: Duration,
   max_speakers: Size,
   allowance: Duration,
+  allowance_size: Size,
   fade_step: FadeStep,
   buffer_size: Size,
+  buffer_time: Duration,
 } where allowance >= 0s
 
 pub fn Plan.new(options: Options) -> Plan fails BadOption {
@@ -65,7 +67,9 @@ pub fn Plan.new(options: Options) -> Plan fails BadOption {
     frame_time: Duration.from_ms(options.frame_ms),
     max_speakers: options.max_speakers,
     allowance: Duration.from_ms(options.allowance_ms),
+    allowance_size: sample_rate * options.allowance_ms / 1000,
     fade_step: if fade_size == 0 { full_gain } else { full_gain.ceil_div(fade_size) },
     buffer_size: sample_rate * options.buffer_ms / 1000,
+    buffer_time: Duration.from_ms(options.buffer_ms),
   }
 }

@@ -12,6 +12,9 @@ pub type Stream {
 
   pub readonly inbox: Inbox = Inbox(),
   pub readonly detector: Detector,
+
+  // How long more samples have been waiting than the allowance explains.
+  time_behind: Duration = 0s,
 }
 
 pub fn Stream.new(plan: Plan) -> Stream { Stream { detector: Detector(plan.sample_rate) } }
@@ -48,6 +51,16 @@ pub fn Stream.begin_frame(edit self, plan: Plan) {
 }
 
 // Moves past the frame that was mixed. Part of a frame stays until the rest of it arrives.
-pub fn Stream.end_frame(edit self, plan: Plan) {
+pub fn Stream.end_frame(edit self, plan: Plan, has_floor: Bool) {
   if @has_frame(plan) { @inbox.remove(plan.frame_size) }
+
+  // The burst after a stall, or a fast clock, would leave a stream late for good. So it skips every
+  // other frame while nobody can hear it. A large packet isn't mistaken for that, since it drains
+  // within the buffer's time.
+  is_behind = @inbox.waiting().size >= plan.allowance_size + plan.frame_size
+  @time_behind = if is_behind { @time_behind + plan.frame_time } else { 0s }
+  if is_behind and @time_behind >= plan.buffer_time and not has_floor {
+    @detector.hear(@inbox.waiting()[..plan.frame_size])
+    @inbox.remove(plan.frame_size)
+  }
 }
