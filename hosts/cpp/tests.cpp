@@ -1,9 +1,12 @@
 // Tests the built library from outside, as a server would call it.
 
 #include <algorithm>
+#include <array>
 #include <barrier>
 #include <cstdio>
 #include <cstdlib>
+#include <random>
+#include <set>
 #include <thread>
 #include <vector>
 
@@ -98,6 +101,110 @@ void test_threads_share_a_mixer() {
   }
 }
 
+// A meeting in which people join, leave, mute, stall and flood at random, with the rules checked in
+// each frame. Participant n only makes sound in sample n of every twelve, and in the last of the
+// twelve while muted, so each sample of a mix shows where it came from.
+class RandomMeeting {
+ public:
+  explicit RandomMeeting(unsigned seed) : random_(seed) {}
+
+  // Returns how many samples were heard.
+  long run() {
+    for (Time now = start; now < start + 8s; now += 1ms * below(15)) {
+      for (Id id = 0; id < people_.size(); id++) act(id, now);
+      while (auto frame = mixer_.pull(now)) check(*frame);
+
+      // No frame came early, and the next isn't later than the allowance.
+      Time mixed_until = start + 1ms * options_.frame_ms * frames_;
+      CHECK(mixed_until <= now && now < mixer_.ready_at());
+      CHECK(mixer_.ready_at() <= mixed_until + 1ms * (options_.frame_ms + options_.allowance_ms));
+    }
+    return heard_;
+  }
+
+ private:
+  static constexpr Id lanes = 12, muted_lane = 11;
+
+  struct Person {
+    bool is_present = false, is_muted = false;
+    Id samples_sent = 0;
+    Time sent_until{}, next_packet{};
+  };
+
+  std::uint32_t below(std::uint32_t limit) { return random_() % limit; }
+
+  void act(Id id, Time now) {
+    Person& person = people_[id];
+    if (below(person.is_present ? 600 : 40) == 0) {
+      person.is_present ? mixer_.leave(id) : mixer_.join(id);
+      person = {.is_present = !person.is_present, .sent_until = now};
+    }
+    if (!person.is_present) return;
+
+    if (below(person.is_muted ? 40 : 200) == 0) {
+      person.is_muted ? mixer_.unmute(id) : mixer_.mute(id);
+      person.is_muted = !person.is_muted;
+      person.samples_sent = 0;
+    }
+    if (now < person.next_packet) return;
+
+    bool floods = below(300) == 0, stalls = below(60) == 0;
+    bool overflowed = send(id, floods ? 30000 : (now - person.sent_until) / 1ms * 48 + below(5)) > 0;
+
+    // An overflow has to drop whole groups of twelve, or this person's lane would shift.
+    if (overflowed) send(id, lanes - person.samples_sent % lanes);
+    person.sent_until = now;
+    person.next_packet = now + 1ms * below(stalls ? 900 : 30);
+  }
+
+  std::int64_t send(Id id, std::size_t count) {
+    Person& person = people_[id];
+    std::vector<std::int16_t> packet(count);
+    for (auto& sample : packet) {
+      Id position = person.samples_sent++;
+      if (position % lanes != (person.is_muted ? muted_lane : id)) continue;
+      double time = position / 48000.0;
+      if (std::fmod(time + 0.3 * id, 3) < 1.5) sample = 30000 * sounds::talk(time, 100 + 12 * id);
+    }
+    return mixer_.push(id, packet);
+  }
+
+  void check(const Frame& frame) {
+    frames_++;
+    for (const Notice& notice : frame.notices()) {
+      CHECK(took_floor(notice) ? floor_.insert(notice.speaker).second : floor_.erase(notice.speaker));
+      CHECK(floor_.size() <= options_.max_speakers);
+    }
+    CHECK(std::ranges::is_permutation(floor_, frame.speakers()));
+
+    for (Id id = 0; id < people_.size(); id++) {
+      CHECK(std::ranges::count(frame.mixes(), id, &Mix::listener) == people_[id].is_present);
+    }
+    for (const Mix& mix : frame.mixes()) {
+      CHECK(samples(mix).size() == 48 * options_.frame_ms);
+      for (std::size_t i = 0; i < samples(mix).size(); i++) {
+        if (samples(mix)[i] == 0) continue;
+        Id source = i % lanes;
+        CHECK(source != mix.listener && source != muted_lane && floor_.contains(source));
+        CHECK(people_[source].is_present && !people_[source].is_muted);
+        heard_++;
+      }
+    }
+  }
+
+  std::mt19937 random_;
+  Options options_{.sample_rate = 48000, .frame_ms = 1 + below(40), .max_speakers = 1 + below(4),
+                   .allowance_ms = 20 * below(5), .fade_ms = 25 * below(4), .buffer_ms = 400};
+  Mixer mixer_{options_, start};
+  std::array<Person, muted_lane> people_;
+  std::set<Id> floor_;
+  long frames_ = 0, heard_ = 0;
+};
+
+void test_random_meetings() {
+  for (unsigned seed = 0; seed < 100; seed++) CHECK(RandomMeeting(seed).run() > 100000);
+}
+
 // Everybody talks all the time, which is the most work for the mixer.
 void test_load(Id people, int seconds, Options options) {
   const auto voice = one_second_of_talk(options.sample_rate);
@@ -130,6 +237,7 @@ int main() {
   test_mistakes_throw();
   test_frame_outlives_mixer();
   test_threads_share_a_mixer();
+  test_random_meetings();
 
   test_load(12, 15 * 60, default_options());
   test_load(1000, 5, default_options());
