@@ -10,3 +10,7 @@ build() {
 
 build tests
 dist/tests
+
+build standup
+dist/standup > dist/standup.txt
+diff hosts/cpp/standup.txt dist/standup.txt
