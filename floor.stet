@@ -15,13 +15,17 @@ fn Seat.is_leaving(self) -> Bool { @fade.step < 0 }
 
 // A speaker keeps their seat until they've faded out, so whoever replaces them waits for that.
 pub type Floor {
-  pub readonly max_speakers: Size,
+  pub readonly max_speakers: u32,
   pub readonly seats: List<Seat> = [],
   frame_size: FrameSize,
   fade_step: FadeStep,
 }
+  claim @seats.size <= @max_speakers
+  claim every j in 0..@seats.size {
+    every k in 0..j { @seats[j].speaker != @seats[k].speaker }
+  }
 
-pub fn Floor.new(max_speakers: Size, frame_size: FrameSize, fade_step: FadeStep) -> Floor {
+pub fn Floor.new(max_speakers: u32, frame_size: FrameSize, fade_step: FadeStep) -> Floor {
   Floor { max_speakers, frame_size, fade_step }
 }
 
@@ -34,6 +38,8 @@ pub fn Floor.remove(edit self, speaker: ParticipantId) {
 
 // Moves on to the next frame. A speaker with no bid has no audio to fade out, and goes at once.
 pub fn Floor.advance(edit self, bids: [Bid]) {
+  claim every seat in @seats { bids.any(bid => bid.speaker == seat.speaker) }
+
   for edit seat in @seats { seat.fade.start = seat.fade.gain_after(@frame_size) }
   @seats.retain(seat => seat.fade.start > 0 and bids.any(bid => bid.speaker == seat.speaker))
 

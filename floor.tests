@@ -1,5 +1,5 @@
 // Its fades take two frames.
-fn floor_for(max_speakers: Size) -> Floor { Floor(max_speakers, 2, full_gain / 4) }
+fn floor_for(max_speakers: u32) -> Floor { Floor(max_speakers, 2, full_gain / 4) }
 
 fn speaking(speaker: ParticipantId, score: Score) -> Bid {
   Bid { speaker, activity: :speaking, score }

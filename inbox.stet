@@ -9,6 +9,9 @@ pub fn Inbox.new() -> Inbox { Inbox { samples: [], used: 0 } }
 // Returns the samples that are waiting, oldest first.
 pub fn Inbox.waiting(self) -> [i16] { @samples[@used..] }
 
+// The same, for claims that can't call ordinary code.
+pub spec fn Inbox.contents(self) -> [i16] { @samples[@used..] }
+
 // Adds samples, and keeps the newest `capacity`, since stale audio is of no use in a live meeting.
 // Returns how many were dropped.
 pub fn Inbox.add(edit self, samples: [i16], capacity: Size) -> Int {

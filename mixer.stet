@@ -3,10 +3,10 @@
 // The caller keeps the network, the codecs and the clock. Each `now` is a reading of one monotonic
 // clock of its own, from any origin.
 
-import ./floor { Bid, Floor }
+import ./floor { Bid, Floor, Seat }
 import ./notice { Notice }
 import ./options { BadOption, Options, Plan }
-import ./sound { Mix, ParticipantId, Voice }
+import ./sound { Mix, ParticipantId, Voice, faded, limited }
 import ./stream { Stream }
 
 pub type RosterError = already_joined | not_joined
@@ -33,6 +33,22 @@ pub type Mixer {
 
   // When the next frame's time will have passed.
   due: Duration,
+}
+  claim @floor.max_speakers == @plan.max_speakers
+
+spec fn Mixer.is_muted(self, id: ParticipantId) -> Bool {
+  @streams.get(id) is some(stream) and stream.is_muted
+}
+
+// The samples that a participant has pushed, and that haven't been mixed or dropped.
+spec fn Mixer.waiting(self, id: ParticipantId) -> [i16] {
+  if @streams.get(id) is some(stream) { stream.inbox.contents() } else { [] }
+}
+
+// What a seat should add to sample `i` of a listener's next mix.
+spec fn Mixer.share(self, seat: Seat, listener: ParticipantId, i: Int) -> Int {
+  if seat.speaker == listener or @is_muted(seat.speaker) { return 0 }
+  faded(@waiting(seat.speaker).get(i) else 0, seat.fade, i)
 }
 
 // Begins a meeting with nobody in it. Its first frame is due one frame's length after `now`.
@@ -84,11 +100,48 @@ export fn Mixer.ready_at(self) -> Duration {
 
 // Returns the next frame, if it's ready. Several can be, so call this until it returns none.
 export fn Mixer.pull(edit self, now: Duration) -> Frame? {
+  // A mix is the sum of the other speakers who aren't muted, and has nothing else in it.
+  claim if result is some(frame) {
+    every mix in frame.mixes {
+      every i in 0..mix.samples.size {
+        mix.samples[i] == limited(@floor.seats.sum(seat => (old self).share(seat, mix.listener, i)))
+      }
+    }
+  }
+
+  // Every participant gets one mix, and all are the same size.
+  claim if result is some(frame) {
+    frame.mixes.map(mix => mix.listener) == (old @streams).keys()
+      and frame.mixes.all(mix => mix.samples.size == @plan.frame_size)
+  }
+
+  claim if result is some(frame) {
+    frame.speakers == @floor.seats.map(seat => seat.speaker)
+      and frame.speakers.size <= @plan.max_speakers
+  }
+
   if now < @due or now < @ready_at() { return none }
 
   for _, edit stream in @streams { stream.begin_frame(@plan) }
   @floor.advance(@bids())
-  mixes = sound.mix(@voices(), @streams.keys(), @plan.frame_size)
+  mixes = @mixes()
+  prove every id: ParticipantId {
+    @waiting(id) == (old self).waiting(id) and @is_muted(id) == (old self).is_muted(id)
+  }
+
+  prove every mix in mixes {
+    every i in 0..@plan.frame_size {
+      @floor.seats.sum(seat => @share(seat, mix.listener, i))
+        == @floor.seats.sum(seat => (old self).share(seat, mix.listener, i))
+    }
+  } by {
+    sum_same(
+      @floor.seats,
+      seat => @share(seat, mix.listener, i),
+      seat => (old self).share(seat, mix.listener, i),
+    )
+  }
+
   speakers = @floor.speakers()
   for id, edit stream in @streams { stream.end_frame(@plan, speakers.has(id)) }
   @due += @plan.frame_time
@@ -105,9 +158,34 @@ fn Mixer.bids(self) -> List<Bid> {
   })
 }
 
-fn Mixer.voices(self) -> List<Voice> {
-  @floor.seats.map(seat => {
+fn Mixer.mixes(self) -> List<Mix> {
+  proved require every seat in @floor.seats { @waiting(seat.speaker).size >= @plan.frame_size }
+  claim result.map(mix => mix.listener) == @streams.keys()
+  claim every mix in result { mix.samples.size == @plan.frame_size }
+  claim every mix in result {
+    every i in 0..@plan.frame_size {
+      mix.samples[i] == limited(@floor.seats.sum(seat => @share(seat, mix.listener, i)))
+    }
+  }
+
+  voices = @floor.seats.map(seat => {
     input = @streams[seat.speaker].frame(@plan)
     Voice { speaker: seat.speaker, samples: seat.fade.apply(input, @plan.frame_size) }
   })
+
+  prove every k, seat in @floor.seats {
+    every i in 0..@plan.frame_size {
+      not @is_muted(seat.speaker)
+        and voices[k].at(i) == faded(@waiting(seat.speaker).get(i) else 0, seat.fade, i)
+    }
+  }
+
+  prove every listener: ParticipantId {
+    every i in 0..@plan.frame_size {
+      sound.sum_of_others(voices, listener, i)
+        == @floor.seats.sum(seat => @share(seat, listener, i))
+    }
+  }
+
+  sound.mix(voices, @streams.keys(), @plan.frame_size)
 }

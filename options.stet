@@ -43,7 +43,7 @@ pub data Plan {
   sample_rate: SampleRate,
   frame_size: FrameSize,
   frame_time: Duration,
-  max_speakers: Size,
+  max_speakers: u32,
   allowance: Duration,
   allowance_size: Size,
   fade_step: FadeStep,

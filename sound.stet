@@ -18,14 +18,21 @@ pub fn Fade.gain_after(self, count: FrameSize) -> Gain {
   (@start + @step * count).clamp(0, full_gain)
 }
 
+// What the sample at position `i` of a frame becomes.
+pub spec fn faded(sample: Int, fade: Fade, i: Int) -> Int {
+  sample * min(max(fade.start + fade.step * (i + 1), 0), full_gain) / full_gain
+}
+
 // Returns a frame of samples with the fade applied.
 pub fn Fade.apply(self, samples: [i16], size: FrameSize) -> List<i16> {
   require samples.size == size
+  claim result.size == size
+  claim every i in 0..size { result[i] == faded(samples[i], self, i) }
 
   List.filled_by(size, i => scaled(samples[i], @gain_after(i + 1)))
 }
 
-pub fn scaled(sample: i16, gain: Gain) -> i16 {
+fn scaled(sample: i16, gain: Gain) -> i16 {
   claim if gain == full_gain { result == sample }
   claim if gain == 0 { result == 0 }
   claim min(sample, 0) <= result <= max(sample, 0)
@@ -39,14 +46,31 @@ pub data Voice { speaker: ParticipantId, samples: List<i16> }
 // One frame of what one listener hears.
 pub data Mix { listener: ParticipantId, samples: List<i16> }
 
+pub spec fn limited(sum: Int) -> Int { min(max(sum, i16.min_value()), i16.max_value()) }
+
+pub spec fn Voice.at(self, i: Int) -> Int { @samples.get(i) else 0 }
+
+pub spec fn sum_of_others(voices: [Voice], listener: ParticipantId, i: Int) -> Int {
+  voices.sum(voice => if voice.speaker == listener { 0 } else { voice.at(i) })
+}
+
 // Gives each listener the sum of all the voices but their own.
 pub fn mix(voices: [Voice], listeners: [ParticipantId], size: FrameSize) -> List<Mix> {
-  require voices.all(voice => voice.samples.size == size)
-
-  var total = List.filled(size, 0)
-  for voice in voices {
-    for i in 0..size { total[i] += voice.samples[i] }
+  proved require voices.size <= u32.max_value()
+  proved require every voice in voices { voice.samples.size == size }
+  proved require every j in 0..voices.size {
+    every k in 0..j { voices[j].speaker != voices[k].speaker }
   }
+
+  claim result.map(feed => feed.listener) == listeners
+  claim every feed in result { feed.samples.size == size }
+  claim every feed in result {
+    every i in 0..size {
+      feed.samples[i] == limited(sum_of_others(voices, feed.listener, i))
+    }
+  }
+
+  total = add_up(voices, size)
 
   // Most listeners aren't speaking, and they all hear the same.
   everyone = clipped(total)
@@ -54,6 +78,24 @@ pub fn mix(voices: [Voice], listeners: [ParticipantId], size: FrameSize) -> List
     some(own) => Mix { listener, samples: clipped_without(total, own.samples) }
     none => Mix { listener, samples: everyone }
   })
+}
+
+fn add_up(voices: [Voice], size: FrameSize) -> List<Int> {
+  proved require voices.size <= u32.max_value()
+  proved require every voice in voices { voice.samples.size == size }
+  claim result.size == size
+  claim every i in 0..size { result[i] == voices.sum(voice => voice.at(i)) }
+
+  var total = List.filled(size, 0)
+  for done, voice in voices {
+    invariant total.size == size
+    invariant every i in 0..size { total[i] == voices[..done].sum(other => other.at(i)) }
+    invariant every sum in total { -32_768 * done <= sum <= 32_768 * done }
+
+    for i in 0..size { total[i] += voice.samples[i] }
+  }
+
+  total
 }
 
 fn clipped(total: [Int]) -> List<i16> { total.map(sum => clip(sum)) }

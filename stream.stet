@@ -16,6 +16,7 @@ pub type Stream {
   // How long more samples have been waiting than the allowance explains.
   time_behind: Duration = 0s,
 }
+  claim if @is_muted { @inbox.waiting().is_empty() and not @is_flowing }
 
 pub fn Stream.new(plan: Plan) -> Stream { Stream { detector: Detector(plan.sample_rate) } }
 
