@@ -7,7 +7,7 @@ import ./floor { Bid, Floor, Seat }
 import ./notice { Notice }
 import ./options { BadOption, Options, Plan }
 import ./sound { Mix, ParticipantId, Voice, faded, limited }
-import ./stream { Stream }
+import ./stream { Stream, is_tail }
 
 pub type RosterError = already_joined | not_joined
 
@@ -35,6 +35,12 @@ pub type Mixer {
   due: Duration,
 }
   claim @floor.max_speakers == @plan.max_speakers
+  claim every method { @plan == old @plan }
+  claim every method except [pull] { @due == old @due and @announced == old @announced }
+  claim every method except [join, leave] { @streams.keys() == (old @streams).keys() }
+  claim every method except [mute, unmute, leave] {
+    every anyone: ParticipantId { @is_muted(anyone) == (old self).is_muted(anyone) }
+  }
 
 spec fn Mixer.is_muted(self, id: ParticipantId) -> Bool {
   @streams.get(id) is some(stream) and stream.is_muted
@@ -45,6 +51,18 @@ spec fn Mixer.waiting(self, id: ParticipantId) -> [i16] {
   if @streams.get(id) is some(stream) { stream.inbox.contents() } else { [] }
 }
 
+spec fn others_are_unchanged(before: Mixer, after: Mixer, id: ParticipantId) -> Bool {
+  every other: ParticipantId {
+    other == id or identical(after.streams.get(other), before.streams.get(other))
+  }
+}
+
+spec fn Mixer.others_are_quiet(self, id: ParticipantId) -> Bool {
+  every other: ParticipantId {
+    other == id or @is_muted(other) or every sample in @waiting(other) { sample == 0 }
+  }
+}
+
 // What a seat should add to sample `i` of a listener's next mix.
 spec fn Mixer.share(self, seat: Seat, listener: ParticipantId, i: Int) -> Int {
   if seat.speaker == listener or @is_muted(seat.speaker) { return 0 }
@@ -53,6 +71,15 @@ spec fn Mixer.share(self, seat: Seat, listener: ParticipantId, i: Int) -> Int {
 
 // Begins a meeting with nobody in it. Its first frame is due one frame's length after `now`.
 export fn Mixer.new(options: Options, now: Duration) -> Mixer fails BadOption {
+  claim if succeeds {
+    result.streams.is_empty()
+      and result.due == now + result.plan.frame_time
+      and result.plan.frame_time == 1ms * options.frame_ms
+      and result.plan.frame_size * 1000 == Int(options.sample_rate) * options.frame_ms
+      and result.plan.allowance == 1ms * options.allowance_ms
+      and result.plan.max_speakers == options.max_speakers
+  }
+
   plan = Plan(options)
   floor = Floor(plan.max_speakers, plan.frame_size, plan.fade_step)
   Mixer { plan, floor, due: now + plan.frame_time }
@@ -60,12 +87,20 @@ export fn Mixer.new(options: Options, now: Duration) -> Mixer fails BadOption {
 
 // Adds a participant, who gets a mix in every frame that's pulled until they leave.
 export fn Mixer.join(edit self, id: ParticipantId) fails RosterError {
+  claim fails == (old @streams).has(id)
+  claim @streams.has(id) and @waiting(id) == (old self).waiting(id)
+  claim others_are_unchanged(old self, self, id)
+
   if @streams.has(id) { fail :already_joined }
   @streams[id] = Stream(@plan)
 }
 
 // Removes a participant, along with any of their samples that haven't been mixed.
 export fn Mixer.leave(edit self, id: ParticipantId) fails RosterError {
+  claim succeeds == (old @streams).has(id)
+  claim not @streams.has(id)
+  claim others_are_unchanged(old self, self, id)
+
   if not @streams.has(id) { fail :not_joined }
   @streams.retain((other, _) => other != id)
   @floor.remove(id)
@@ -74,6 +109,10 @@ export fn Mixer.leave(edit self, id: ParticipantId) fails RosterError {
 // Silences a participant from the next frame that's pulled, with no fade. Their waiting samples are
 // thrown away, as are those that they push until they're unmuted. They still get a mix.
 export fn Mixer.mute(edit self, id: ParticipantId) fails RosterError {
+  claim succeeds == @streams.has(id)
+  claim if succeeds { @is_muted(id) and @waiting(id).size == 0 }
+  claim others_are_unchanged(old self, self, id)
+
   edit stream = @streams.get(id) else fail :not_joined
   stream.mute(@plan)
   @floor.remove(id)
@@ -81,6 +120,10 @@ export fn Mixer.mute(edit self, id: ParticipantId) fails RosterError {
 
 // Lets a participant be heard again. It does nothing if they aren't muted.
 export fn Mixer.unmute(edit self, id: ParticipantId) fails RosterError {
+  claim succeeds == @streams.has(id)
+  claim not @is_muted(id) and @waiting(id) == (old self).waiting(id)
+  claim others_are_unchanged(old self, self, id)
+
   edit stream = @streams.get(id) else fail :not_joined
   stream.unmute()
 }
@@ -88,12 +131,24 @@ export fn Mixer.unmute(edit self, id: ParticipantId) fails RosterError {
 // Takes a participant's next samples, of any number. If their buffer overflows, its oldest samples
 // are dropped, and this returns how many.
 export fn Mixer.push(edit self, id: ParticipantId, samples: [i16]) -> Int fails RosterError {
+  spec all = (old self).waiting(id) + samples
+
+  claim succeeds == @streams.has(id)
+  claim if @is_muted(id) { @waiting(id).size == 0 }
+  claim if succeeds and not @is_muted(id) {
+    result == max(all.size - @plan.buffer_size, 0) and @waiting(id) == all[result..]
+  }
+
+  claim others_are_unchanged(old self, self, id)
+
   edit stream = @streams.get(id) else fail :not_joined
   stream.push(samples, @plan)
 }
 
 // Returns when `pull` will next give a frame. Another call, such as a push, can bring that forward.
 export fn Mixer.ready_at(self) -> Duration {
+  claim @due <= result <= @due + @plan.allowance
+
   is_waiting = @streams.any((_, stream) => stream.is_awaited(@plan))
   if is_waiting { @due + @plan.allowance } else { @due }
 }
@@ -109,6 +164,23 @@ export fn Mixer.pull(edit self, now: Duration) -> Frame? {
     }
   }
 
+  // So there's no echo: if nobody else has anything to say, a listener hears only silence.
+  claim if result is some(frame) {
+    every mix in frame.mixes {
+      every i in 0..mix.samples.size {
+        if (old self).others_are_quiet(mix.listener) { mix.samples[i] == 0 }
+      }
+    }
+  }
+
+  // Samples only leave a stream, oldest first, and a speaker's are neither skipped nor repeated.
+  claim every id: ParticipantId { is_tail(@waiting(id), (old self).waiting(id)) }
+  claim if result is some(frame) {
+    every id in frame.speakers {
+      @waiting(id).size == (old self).waiting(id).size - @plan.frame_size
+    }
+  }
+
   // Every participant gets one mix, and all are the same size.
   claim if result is some(frame) {
     frame.mixes.map(mix => mix.listener) == (old @streams).keys()
@@ -118,6 +190,17 @@ export fn Mixer.pull(edit self, now: Duration) -> Frame? {
   claim if result is some(frame) {
     frame.speakers == @floor.seats.map(seat => seat.speaker)
       and frame.speakers.size <= @plan.max_speakers
+  }
+
+  // A frame is never early, and never later than the allowance. Delays don't add up, since when a
+  // frame is due doesn't depend on when the last was pulled.
+  claim if now < old @due { result is none }
+  claim if now >= old @due + @plan.allowance { result is not none }
+  claim (result is none) == (now < (old self).ready_at())
+  claim if result is none { identical(self, old self) } else { @due == old @due + @plan.frame_time }
+
+  claim if result is some(frame) {
+    @announced == frame.speakers and notice.are_exact(frame.notices, old @announced, frame.speakers)
   }
 
   if now < @due or now < @ready_at() { return none }
@@ -142,8 +225,16 @@ export fn Mixer.pull(edit self, now: Duration) -> Frame? {
     )
   }
 
+  prove every mix in mixes {
+    every i in 0..@plan.frame_size {
+      if (old self).others_are_quiet(mix.listener) { mix.samples[i] == 0 }
+    }
+  } by {
+    quiet_adds_nothing(old self, @floor.seats, mix.listener, i)
+  }
+
   speakers = @floor.speakers()
-  for id, edit stream in @streams { stream.end_frame(@plan, speakers.has(id)) }
+  @end_frame(speakers)
   @due += @plan.frame_time
 
   notices = notice.between(@announced, speakers)
@@ -188,4 +279,24 @@ fn Mixer.mixes(self) -> List<Mix> {
   }
 
   sound.mix(voices, @streams.keys(), @plan.frame_size)
+}
+
+fn Mixer.end_frame(edit self, speakers: [ParticipantId]) {
+  claim every id: ParticipantId { is_tail(@waiting(id), (old self).waiting(id)) }
+  claim every id in speakers {
+    left = (old self).waiting(id).size - @plan.frame_size
+    left < 0 or @waiting(id).size == left
+  }
+
+  for id, edit stream in @streams { stream.end_frame(@plan, speakers.has(id)) }
+}
+
+proof fn quiet_adds_nothing(mixer: Mixer, seats: [Seat], listener: ParticipantId, i: Int) {
+  claim if mixer.others_are_quiet(listener) {
+    seats.sum(seat => mixer.share(seat, listener, i)) == 0
+  }
+
+  if mixer.others_are_quiet(listener) {
+    prove every seat in seats { mixer.share(seat, listener, i) == 0 }
+  }
 }

@@ -51,8 +51,19 @@ pub fn Stream.begin_frame(edit self, plan: Plan) {
   }
 }
 
+pub spec fn is_tail(tail: [i16], whole: [i16]) -> Bool {
+  tail.size <= whole.size and tail == whole[whole.size - tail.size..]
+}
+
 // Moves past the frame that was mixed. Part of a frame stays until the rest of it arrives.
 pub fn Stream.end_frame(edit self, plan: Plan, has_floor: Bool) {
+  spec before = (old @inbox).contents()
+
+  claim is_tail(@inbox.contents(), before)
+  claim if has_floor and before.size >= plan.frame_size {
+    @inbox.contents().size == before.size - plan.frame_size
+  }
+
   if @has_frame(plan) { @inbox.remove(plan.frame_size) }
 
   // The burst after a stall, or a fast clock, would leave a stream late for good. So it skips every
