@@ -3,6 +3,9 @@
 // The caller keeps the network, the codecs and the clock. Each `now` is a reading of one monotonic
 // clock of its own, from any origin.
 
+// A panic would end the conference server's process.
+must not panic
+
 import ./floor { Bid, Floor, Seat }
 import ./notice { Notice }
 import ./options { BadOption, Options, Plan }

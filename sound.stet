@@ -80,13 +80,16 @@ pub fn mix(voices: [Voice], listeners: [ParticipantId], size: FrameSize) -> List
   })
 }
 
-fn add_up(voices: [Voice], size: FrameSize) -> List<Int> {
+// The sum of fewer than 2^32 samples.
+type Sum = Int where -(1 << 47) <= it <= 1 << 47
+
+fn add_up(voices: [Voice], size: FrameSize) -> List<Sum> {
   proved require voices.size <= u32.max_value()
   proved require every voice in voices { voice.samples.size == size }
   claim result.size == size
   claim every i in 0..size { result[i] == voices.sum(voice => voice.at(i)) }
 
-  var total = List.filled(size, 0)
+  var total = List<Sum>.filled(size, 0)
   for done, voice in voices {
     invariant total.size == size
     invariant every i in 0..size { total[i] == voices[..done].sum(other => other.at(i)) }
@@ -98,10 +101,10 @@ fn add_up(voices: [Voice], size: FrameSize) -> List<Int> {
   total
 }
 
-fn clipped(total: [Int]) -> List<i16> { total.map(sum => clip(sum)) }
+fn clipped(total: [Sum]) -> List<i16> { total.map(sum => clip(sum)) }
 
 // A voice has to come out before the sum is clipped, or the clipping would leave a trace of it.
-fn clipped_without(total: [Int], own: [i16]) -> List<i16> {
+fn clipped_without(total: [Sum], own: [i16]) -> List<i16> {
   require own.size == total.size
 
   List.filled_by(total.size, i => clip(total[i] - own[i]))

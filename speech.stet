@@ -61,16 +61,19 @@ pub type Detector {
   // history is being filled.
   taps: [F32; 4] = [0.0; 4],
   history: [F32; history_size] = [0.0; history_size],
-  filled: Int = 0,
+  filled: Size = 0,
 
   // The power of recent blocks, oldest first. It starts high, so that a hum that's there from the
   // start is taken as the background at once.
   powers: [F32; background_blocks] = [F32.infinity(); background_blocks],
 
-  voiced_blocks: Int = 0,
+  voiced_blocks: Size = 0,
   since_speech: Duration = longest_pause,
   pub readonly score: Score = 0,
 }
+  claim 0 <= @count * analysis_rate <= @phase < @sample_rate
+  claim -32_768 * @count <= @sum <= 32_768 * @count
+  claim @filled < block_size
 
 pub fn Detector.new(sample_rate: SampleRate) -> Detector { Detector { sample_rate } }
 
@@ -83,6 +86,9 @@ pub fn Detector.activity(self) -> Activity {
 pub fn Detector.hear(edit self, samples: [i16]) {
   var phase = @phase, sum = @sum, count = @count
   for sample in samples {
+    invariant 0 <= count * analysis_rate <= phase < @sample_rate
+    invariant -32_768 * count <= sum <= 32_768 * count
+
     (phase, sum, count) = (phase + analysis_rate, sum + sample, count + 1)
     if phase >= @sample_rate {
       @filter(F32(sum) / F32(count))
