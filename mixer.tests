@@ -66,8 +66,9 @@ test "of many who talk at once, the strongest few are mixed" {
 
 test "noise that starts loudly doesn't take the only seat from a speaker" {
   var mixer = meeting(2, Options { ..narrowband, max_speakers: 1 })
-  voice = talk(2000, 2000.0)
-  noise = silence(1000) + each(typing(1000, 32_000.0), hum(1000, 32_000.0, 100.0))
+  voice = talk(2000, each(300.0, 2000.0))
+  buzz = hum(1000, 32_000.0, each(50.0, 60.0, 100.0))
+  noise = silence(1000) + each(typing(1000, 32_000.0), buzz)
   expect heard_by(mixer.play([voice, noise]), 1)[800..] == voice[800..]
 }
 

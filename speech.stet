@@ -2,7 +2,7 @@
 //
 // The stream is brought down to 4 kHz and judged every 10 ms, however it's divided into frames. A
 // block is speech if it passes three tests, each of which rules out one kind of noise:
-// - It's well above the quietest moment of the last half second, which hum and fans never are.
+// - Unlike hum or a fan, it's changing, and well above the last half second's quietest moment.
 // - It repeats at the pitch of a voice, which clatter and breath don't.
 // - So did the blocks just before it, and the sound has held its level, unlike a ringing key or
 //   cup.
@@ -43,6 +43,7 @@ const min_periodicity: F32 = 0.5
 const min_held_power: F32 = 0.8
 
 const background_blocks = 50
+const mains_blocks = 10
 const sustained_blocks = 4
 const score_blocks = 128
 
@@ -129,6 +130,7 @@ fn Detector.judge_block(edit self) {
   is_voiced = power >= min_power
     and (was_speech or holds_level)
     and @powers.any(earlier => power >= earlier * min_power_over_background)
+    and not is_steady(@powers)
     and has_pitch(@history)
   @voiced_blocks = if is_voiced { min(@voiced_blocks + 1, sustained_blocks) } else { 0 }
 
@@ -136,6 +138,16 @@ fn Detector.judge_block(edit self) {
   block_score = if is_speech { loudness(power) } else { 0 }
   @score = (@score * (score_blocks - 1) + block_score) / score_blocks
   if is_speech { @since_speech = 0s } else { @pass_time(block_time) }
+}
+
+// Catches a hum that has just started, before it becomes the background. Its power may vary from
+// block to block, but at either mains frequency, it's what it was 100 ms earlier.
+fn is_steady(powers: [F32; background_blocks]) -> Bool {
+  for at in background_blocks - 3..background_blocks {
+    if (powers[at] - powers[at - mains_blocks]).abs() > 0.1 * powers[at] { return false }
+  }
+
+  true
 }
 
 fn loudness(power: F32) -> Score {

@@ -41,7 +41,7 @@ test "a cup, breath and a faint murmur aren't speech" {
 }
 
 test "a hum that starts suddenly is soon ignored" {
-  expect after(silence(500) + hum(1600, pitch: 100.0)).activity() == :silent
+  expect after(silence(500) + hum(1200, pitch: each(50.0, 60.0, 100.0))).activity() == :silent
 }
 
 test "a hum that comes back after a stall isn't speech" {
