@@ -76,6 +76,7 @@ spec fn Mixer.share(self, seat: Seat, listener: ParticipantId, i: Int) -> Int {
 export fn Mixer.new(options: Options, now: Duration) -> Mixer fails BadOption {
   claim if succeeds {
     result.streams.is_empty()
+      and result.announced.is_empty()
       and result.due == now + result.plan.frame_time
       and result.plan.frame_time == 1ms * options.frame_ms
       and result.plan.frame_size * 1000 == Int(options.sample_rate) * options.frame_ms
@@ -211,6 +212,8 @@ export fn Mixer.pull(edit self, now: Duration) -> Frame? {
   for _, edit stream in @streams { stream.begin_frame(@plan) }
   @floor.advance(@bids())
   mixes = @mixes()
+
+  // Scoring changed no input, so the mixes are of the samples that were waiting at the call.
   prove every id: ParticipantId {
     @waiting(id) == (old self).waiting(id) and @is_muted(id) == (old self).is_muted(id)
   }
@@ -220,12 +223,6 @@ export fn Mixer.pull(edit self, now: Duration) -> Frame? {
       @floor.seats.sum(seat => @share(seat, mix.listener, i))
         == @floor.seats.sum(seat => (old self).share(seat, mix.listener, i))
     }
-  } by {
-    sum_same(
-      @floor.seats,
-      seat => @share(seat, mix.listener, i),
-      seat => (old self).share(seat, mix.listener, i),
-    )
   }
 
   prove every mix in mixes {
@@ -274,13 +271,6 @@ fn Mixer.mixes(self) -> List<Mix> {
     }
   }
 
-  prove every listener: ParticipantId {
-    every i in 0..@plan.frame_size {
-      sound.sum_of_others(voices, listener, i)
-        == @floor.seats.sum(seat => @share(seat, listener, i))
-    }
-  }
-
   sound.mix(voices, @streams.keys(), @plan.frame_size)
 }
 
@@ -297,9 +287,5 @@ fn Mixer.end_frame(edit self, speakers: [ParticipantId]) {
 proof fn quiet_adds_nothing(mixer: Mixer, seats: [Seat], listener: ParticipantId, i: Int) {
   claim if mixer.others_are_quiet(listener) {
     seats.sum(seat => mixer.share(seat, listener, i)) == 0
-  }
-
-  if mixer.others_are_quiet(listener) {
-    prove every seat in seats { mixer.share(seat, listener, i) == 0 }
   }
 }

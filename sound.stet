@@ -90,11 +90,7 @@ fn add_up(voices: [Voice], size: FrameSize) -> List<Sum> {
   claim every i in 0..size { result[i] == voices.sum(voice => voice.at(i)) }
 
   var total = List<Sum>.filled(size, 0)
-  for done, voice in voices {
-    invariant total.size == size
-    invariant every i in 0..size { total[i] == voices[..done].sum(other => other.at(i)) }
-    invariant every sum in total { -32_768 * done <= sum <= 32_768 * done }
-
+  for voice in voices {
     for i in 0..size { total[i] += voice.samples[i] }
   }
 

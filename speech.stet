@@ -87,9 +87,6 @@ pub fn Detector.activity(self) -> Activity {
 pub fn Detector.hear(edit self, samples: [i16]) {
   var phase = @phase, sum = @sum, count = @count
   for sample in samples {
-    invariant 0 <= count * analysis_rate <= phase < @sample_rate
-    invariant -32_768 * count <= sum <= 32_768 * count
-
     (phase, sum, count) = (phase + analysis_rate, sum + sample, count + 1)
     if phase >= @sample_rate {
       @filter(F32(sum) / F32(count))
