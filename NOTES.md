@@ -2,7 +2,8 @@
 
 ## Open questions
 - **What is the allowance measured from?** Samples have no timestamps, so frames follow the caller's clock. A frame is due when its time has passed, and a late participant can hold it for the allowance beyond that. Sending quickly never speeds the meeting up.
-- **May a speaker's first sound be lost?** Telling speech from a click takes about 50 ms of voice. The mixer doesn't delay everybody to look ahead, so that much of a new turn is lost, along with a hiss such as "s" before it.
+- **May a speaker's first sound be lost?** Telling speech from a click takes 40 to 80 ms of voice. The mixer doesn't delay everybody to look ahead, so that much of a new turn is lost, along with a hiss such as "s" before it.
+- **Is whispering speech?** It has no pitch, and pitch is what sets a voice apart from clatter, so it doesn't earn the floor. Music can.
 
 ## Rules that must always hold
 1. I never hear my own input in my mix.
@@ -11,4 +12,16 @@
 4. Somebody else's stall delays my audio by no more than the allowance, however long or often they stall.
 5. I never hear more speakers at once than the limit, counting those who are fading.
 6. The notices tell me exactly who can be heard.
-7. Typing and hum don't take the floor from somebody who is talking.
+7. Typing and steady hum don't take the floor from somebody who is talking.
+
+## Other rules
+- A speaker keeps the floor for a second after their last speech, but after 300 ms gives way to anybody who is speaking.
+- With the floor full, an interrupter needs more than twice the weakest speaker's score, and is heard once that speaker has faded out. Of two newcomers who tie, the one who joined first wins.
+- A hum that starts suddenly is like a vowel for its first 100 ms or so. It can take a free or paused place for about a second, or briefly that of somebody who has barely begun.
+- A speaker's audio isn't filtered or leveled, so their own typing is heard while they have the floor.
+- A speaker who is muted, leaves or misses a frame loses the floor in the next frame, with a notice and no fade.
+- Only somebody who supplied the last frame is waited for. So a newcomer, a muted person and one who has already stalled delay nobody.
+- Only whole frames are mixed. Part of one waits for the rest, and late samples are played late.
+- A stream that has had more than the allowance and a frame to spare for `buffer_ms` skips every other frame until it has caught up, but never while it has the floor.
+- Frames keep coming, as silence, when nobody sends anything. A caller who pulls late gets all that it missed, for whoever is connected then.
+- A participant joins unmuted, and an id that's used again starts afresh.
