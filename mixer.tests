@@ -1,4 +1,4 @@
-import ./signals { hum, silence, talk, typing }
+import ./signals { hum, silence, talk, typing, uneven_typing }
 
 // A frame is 10 ms, the allowance 40 ms, and a fade 20 ms.
 const narrowband = Options { sample_rate: 8000 }
@@ -70,6 +70,15 @@ test "noise that starts loudly doesn't take the only seat from a speaker" {
   buzz = hum(1000, 32_000.0, each(50.0, 60.0, 100.0))
   noise = silence(1000) + each(typing(1000, 32_000.0), buzz)
   expect heard_by(mixer.play([voice, noise]), 1)[800..] == voice[800..]
+}
+
+test "eleven uneven typists get neither the talker's seat nor a free one" {
+  var mixer = meeting(12)
+  voice = talk(20_000)
+  inputs = List.filled_by(12, id => if id == 0 { voice } else { uneven_typing(20_000, 100 + id) })
+  frames = mixer.play(inputs)
+  expect notices_in(frames) == ["0 took_floor"]
+  expect heard_by(frames, 11)[800..] == voice[800..]
 }
 
 test "the sizes of the pushes make no difference" {

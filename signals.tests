@@ -4,10 +4,10 @@ import math { pi, tau }
 import random
 
 fn render(rate: Int, ms: Int, level: F64, wave: fn(F64) -> F64) -> List<i16> {
-  List.filled_by(rate * ms / 1000, i => {
-    i16((level * wave(F64(i) / F64(rate))).to_int_clamped(-32_768, 32_767))
-  })
+  List.filled_by(rate * ms / 1000, i => to_sample(level * wave(F64(i) / F64(rate))))
 }
+
+fn to_sample(value: F64) -> i16 { i16(value.to_int_clamped(-32_768, 32_767)) }
 
 pub fn silence(ms: Int, rate: Int = 8000) -> List<i16> { List.filled(rate * ms / 1000, i16(0)) }
 
@@ -34,6 +34,56 @@ pub fn typing(ms: Int, level: F64 = 20_000.0, keys_per_second: F64 = 10.0) -> Li
     age = time.floor_mod(1.0 / keys_per_second)
     (rng.float() - 0.5 + 0.5 * (tau * 380.0 * age).sin()) * (-age / 0.008).exp()
   })
+}
+
+// A real typist's pace is uneven. Each key is a press and then a release 50 to 90 ms later, which
+// can land just before the next press. `decay` is how many seconds a ring takes to fall by 1/e.
+pub fn uneven_typing(ms: Int, seed: Int, decay: F64 = 0.01) -> List<i16> {
+  var rng = random.new(seed), sound = List.filled(8 * ms, 0.0)
+  var press = rng.below(800)
+  while press < sound.size {
+    for start in [press, press + rng.between(8 * 50, 8 * 90)] {
+      burst = List.filled_by(800, i => if i < 32 { rng.float() - 0.5 } else { 0.0 })
+      strike = resonate(burst, F64(rng.between(250, 600)), decay)
+      overlay(edit sound, start, strike, F64(rng.between(3000, 16_000)))
+    }
+
+    press += rng.between(8 * 80, 8 * 250)
+  }
+
+  sound.map(to_sample)
+}
+
+// Four syllables a second, made as a throat makes them: by pulses that each ring at two formants.
+// In a low voice, each pulse is much like a key.
+pub fn vowels(ms: Int, pitch: F64, formants: (F64, F64)) -> List<i16> {
+  var phase = 1.0, sound = List.filled(8 * ms, 0.0)
+  pulses = List.filled_by(sound.size, i => {
+    age = F64(i % 2000) / 8000.0
+    phase += pitch * (1.1 - 0.5 * age) / 8000.0
+    if phase < 1.0 { return 0.0 }
+    phase -= 1.0
+    min(age / 0.03, (0.2 - age) / 0.05).clamp(0.0, 1.0)
+  })
+
+  overlay(edit sound, 0, resonate(resonate(pulses, formants.0, 0.005), formants.1, 0.003), 8000.0)
+  sound.map(to_sample)
+}
+
+fn resonate(input: [F64], pitch: F64, decay: F64) -> List<F64> {
+  damping = (-1.0 / (8000.0 * decay)).exp()
+  feedback = 2.0 * damping * (tau * pitch / 8000.0).cos()
+  var last = 0.0, before_last = 0.0
+  input.map(value => {
+    (last, before_last) = (value + feedback * last - damping * damping * before_last, last)
+    last
+  })
+}
+
+// Adds as much of `part` as fits, scaled to peak at `level`.
+fn overlay(edit sound: List<F64>, start: Int, part: [F64], level: F64) {
+  peak = part.map(value => value.abs()).max() else return
+  for i in 0..min(part.size, sound.size - start) { sound[start + i] += part[i] * level / peak }
 }
 
 // A spoon on a cup, which has a clear pitch, and rings for as long as a word.

@@ -4,8 +4,8 @@
 // block is speech if it passes three tests, each of which rules out one kind of noise:
 // - Unlike hum or a fan, it's changing, and well above the last half second's quietest moment.
 // - It repeats at the pitch of a voice, which clatter and breath don't.
-// - So did the blocks just before it, and the sound has held its level, unlike a ringing key or
-//   cup.
+// - So did the blocks just before it, and the sound has held its level, both from block to block
+//   and from one repeat to the next, unlike a ringing cup or a run of keys.
 
 import math
 
@@ -32,6 +32,8 @@ const min_period = 10
 const max_period = 60
 const history_size = window_size + max_period
 
+type Period = Int where min_period <= it <= max_period
+
 // After the filter, this is a 500 Hz tone that peaks 55 dB below full scale.
 const min_power: F32 = 20_000.0
 const min_power_over_background: F32 = 4.0
@@ -41,6 +43,9 @@ const min_periodicity: F32 = 0.5
 
 // A sound is dying away if a block has less than this share of the power of the one before.
 const min_held_power: F32 = 0.8
+
+// The same, from one repeat to the next. Any higher, and real syllables start to be missed.
+const min_repeated_power: F32 = 0.65
 
 const background_blocks = 50
 const mains_blocks = 10
@@ -116,8 +121,7 @@ fn Detector.filter(edit self, input: F32) {
 }
 
 fn Detector.judge_block(edit self) {
-  window = @history[max_period..]
-  power = math.dot(window, window) / F32(window_size)
+  power = energy(@history[max_period..]) / F32(window_size)
   @powers.copy_items(1, 0, background_blocks - 1)
   @powers[background_blocks - 1] = power
 
@@ -129,6 +133,7 @@ fn Detector.judge_block(edit self) {
     and @powers.any(earlier => power >= earlier * min_power_over_background)
     and not is_steady(@powers)
     and has_pitch(@history)
+    and (was_speech or not is_ringing(@history))
   @voiced_blocks = if is_voiced { min(@voiced_blocks + 1, sustained_blocks) } else { 0 }
 
   is_speech = @voiced_blocks == sustained_blocks
@@ -153,13 +158,45 @@ fn loudness(power: F32) -> Score {
 
 // Returns whether the newest window is much like the one a period earlier, for any voice's period.
 fn has_pitch(history: [F32; history_size]) -> Bool {
-  window = history[max_period..]
-  energy = math.dot(window, window)
+  window_energy = energy(history[max_period..])
   for period in min_period..=max_period {
-    earlier = history[max_period - period..history_size - period]
-    mean_energy = (energy + math.dot(earlier, earlier)) / 2.0
-    if math.dot(window, earlier) >= min_periodicity * mean_energy { return true }
+    if periodicity(history, window_energy, period) >= min_periodicity { return true }
   }
 
   false
 }
+
+// Two or three keys in quick succession have a pitch, and can keep a window's power up for as long
+// as a syllable does. But a voice is renewed in each period, while a key's ring dies away between
+// strikes. That's tested twice in a block, so that the next strike can't hide it.
+fn is_ringing(history: [F32; history_size]) -> Bool {
+  period = best_long_period(history)
+  dies_away(history, period) or dies_away(history[..history_size - block_size / 2], period)
+}
+
+fn dies_away(sound: [F32], period: Period) -> Bool {
+  require sound.size >= 2 * period
+
+  repeats = sound[sound.size - 2 * period..]
+  energy(repeats[period..]) < min_repeated_power * energy(repeats[..period])
+}
+
+// A ring loses too little in a short period to tell, and each of those has a multiple that's long.
+fn best_long_period(history: [F32; history_size]) -> Period {
+  window_energy = energy(history[max_period..])
+  var best: Period = max_period, highest: F32 = -1.0
+  for period in max_period / 2..=max_period {
+    likeness = periodicity(history, window_energy, period)
+    if likeness > highest { (best, highest) = (period, likeness) }
+  }
+
+  best
+}
+
+// How much the newest window is like the one a period earlier, from -1 to 1.
+fn periodicity(history: [F32; history_size], window_energy: F32, period: Period) -> F32 {
+  earlier = history[max_period - period..history_size - period]
+  2.0 * math.dot(history[max_period..], earlier) / (window_energy + energy(earlier))
+}
+
+fn energy(sound: [F32]) -> F32 { math.dot(sound, sound) }

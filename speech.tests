@@ -1,4 +1,4 @@
-import ./signals { breath, clink, hum, silence, talk, together, typing }
+import ./signals { breath, clink, hum, silence, talk, together, typing, uneven_typing, vowels }
 
 fn after(samples: [i16]) -> Detector {
   var detector = Detector(8000)
@@ -26,6 +26,17 @@ test "a voice is noticed quickly, at any pitch, level and sample rate" {
 test "typing isn't speech, however fast or loud" {
   keys = typing(2000, each(2000.0, 32_000.0), each(3.0, 8.0, 14.0, 25.0))
   expect ms_until_speech(silence(105) + keys) is none
+}
+
+test "uneven keys aren't speech, even when one rings into the next" {
+  expect ms_until_speech(uneven_typing(20_000, each(0..8), each(0.005, 0.01, 0.02))) is none
+}
+
+test "a voice's own pulses aren't taken for keys" {
+  formants = each((730.0, 1090.0), (300.0, 870.0), (530.0, 1840.0))
+  voice = silence(each(100, 103, 107)) + vowels(1000, each(80.0, 110.0, 160.0, 240.0), formants)
+  expect ms_until_speech(voice) is some(ms) and ms <= 190
+  expect after(voice).activity() == :speaking
 }
 
 test "hum isn't speech, even with typing over it" {
