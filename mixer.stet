@@ -74,14 +74,21 @@ spec fn Mixer.share(self, seat: Seat, listener: ParticipantId, i: Int) -> Int {
 
 // Begins a meeting with nobody in it. Its first frame is due one frame's length after `now`.
 export fn Mixer.new(options: Options, now: Duration) -> Mixer fails BadOption {
+  // Good options are accepted, and a refusal names one that's bad.
+  claim fails == any option: BadOption { options.has_bad(option) }
+  claim if fails BadOption(option) { options.has_bad(option) }
+
   claim if succeeds {
-    result.streams.is_empty()
+    result.plan.follows(options)
+      and result.streams.is_empty()
+      and result.floor.seats.is_empty()
       and result.announced.is_empty()
       and result.due == now + result.plan.frame_time
-      and result.plan.frame_time == 1ms * options.frame_ms
-      and result.plan.frame_size * 1000 == Int(options.sample_rate) * options.frame_ms
-      and result.plan.allowance == 1ms * options.allowance_ms
-      and result.plan.max_speakers == options.max_speakers
+  }
+
+  // Holding a frame for one participant leaves room for the others to keep sending theirs.
+  claim if succeeds {
+    result.plan.buffer_size >= result.plan.allowance_size + 2 * result.plan.frame_size
   }
 
   plan = Plan(options)

@@ -38,6 +38,19 @@ export fn BadOption.message(self) -> Text {
   }
 }
 
+// Whether an option breaks its rule.
+pub spec fn Options.has_bad(self, option: BadOption) -> Bool {
+  match option {
+    :sample_rate => not (8000 <= @sample_rate <= 192_000)
+    :frame_ms => not (1 <= @frame_ms <= 120) or Int(@sample_rate) * @frame_ms % 1000 != 0
+    :max_speakers => @max_speakers < 1
+    :buffer_ms => @buffer_ms < @allowance_ms + 2 * Int(@frame_ms)
+  }
+}
+
+// How many whole samples fit in a time.
+pub spec fn Options.samples_in(self, ms: Int) -> Int { @sample_rate * ms / 1000 }
+
 // Options that have been checked. Sizes are in samples.
 pub data Plan {
   sample_rate: SampleRate,
@@ -50,6 +63,21 @@ pub data Plan {
   buffer_size: Size,
   buffer_time: Duration,
 } where allowance >= 0s
+
+// Whether a plan is the one that the options ask for.
+pub spec fn Plan.follows(self, options: Options) -> Bool {
+  // The step is the gentlest that finishes a fade in time.
+  fade_size = max(options.samples_in(options.fade_ms), 1)
+  (@fade_step - 1) * fade_size < full_gain <= @fade_step * fade_size
+    and @sample_rate == options.sample_rate
+    and @frame_size * 1000 == Int(options.sample_rate) * options.frame_ms
+    and @frame_time == 1ms * options.frame_ms
+    and @max_speakers == options.max_speakers
+    and @allowance == 1ms * options.allowance_ms
+    and @allowance_size == options.samples_in(options.allowance_ms)
+    and @buffer_size == options.samples_in(options.buffer_ms)
+    and @buffer_time == 1ms * options.buffer_ms
+}
 
 pub fn Plan.new(options: Options) -> Plan fails BadOption {
   sample_rate = SampleRate.of(options.sample_rate) else fail :sample_rate
