@@ -44,6 +44,9 @@ pub type Mixer {
   claim every method except [mute, unmute, leave] {
     every anyone: ParticipantId { @is_muted(anyone) == (old self).is_muted(anyone) }
   }
+  claim every method except [pull, mute, leave] {
+    every anyone: ParticipantId { @is_flowing(anyone) == (old self).is_flowing(anyone) }
+  }
 
 spec fn Mixer.is_muted(self, id: ParticipantId) -> Bool {
   @streams.get(id) is some(stream) and stream.is_muted
@@ -53,6 +56,15 @@ spec fn Mixer.is_muted(self, id: ParticipantId) -> Bool {
 spec fn Mixer.waiting(self, id: ParticipantId) -> [i16] {
   if @streams.get(id) is some(stream) { stream.inbox.contents() } else { [] }
 }
+
+spec fn Mixer.has_frame(self, id: ParticipantId) -> Bool { @waiting(id).size >= @plan.frame_size }
+
+// Whether a participant supplied the last frame, and hasn't been muted since.
+spec fn Mixer.is_flowing(self, id: ParticipantId) -> Bool {
+  @streams.get(id) is some(stream) and stream.is_flowing
+}
+
+spec fn Mixer.is_late(self, id: ParticipantId) -> Bool { @is_flowing(id) and not @has_frame(id) }
 
 spec fn others_are_unchanged(before: Mixer, after: Mixer, id: ParticipantId) -> Bool {
   every other: ParticipantId {
@@ -121,7 +133,10 @@ export fn Mixer.leave(edit self, id: ParticipantId) fails RosterError {
 // thrown away, as are those that they push until they're unmuted. They still get a mix.
 export fn Mixer.mute(edit self, id: ParticipantId) fails RosterError {
   claim succeeds == @streams.has(id)
-  claim if succeeds { @is_muted(id) and @waiting(id).size == 0 }
+  claim if succeeds {
+    @is_muted(id) and @waiting(id).size == 0 and not @is_flowing(id)
+  }
+
   claim others_are_unchanged(old self, self, id)
 
   edit stream = @streams.get(id) else fail :not_joined
@@ -159,6 +174,10 @@ export fn Mixer.push(edit self, id: ParticipantId, samples: [i16]) -> Int fails 
 // Returns when `pull` will next give a frame. Another call, such as a push, can bring that forward.
 export fn Mixer.ready_at(self) -> Duration {
   claim @due <= result <= @due + @plan.allowance
+
+  // A frame waits for somebody who is late, and for nothing else.
+  claim result
+    == if @streams.keys().any(id => @is_late(id)) { @due + @plan.allowance } else { @due }
 
   is_waiting = @streams.any((_, stream) => stream.is_awaited(@plan))
   if is_waiting { @due + @plan.allowance } else { @due }
@@ -209,6 +228,11 @@ export fn Mixer.pull(edit self, now: Duration) -> Frame? {
   claim if now >= old @due + @plan.allowance { result is not none }
   claim (result is none) == (now < (old self).ready_at())
   claim if result is none { identical(self, old self) } else { @due == old @due + @plan.frame_time }
+
+  // Somebody who misses a frame isn't waited for again until they've supplied one.
+  claim if result is not none {
+    every id: ParticipantId { @is_flowing(id) == (old self).has_frame(id) }
+  }
 
   claim if result is some(frame) {
     @announced == frame.speakers and notice.are_exact(frame.notices, old @announced, frame.speakers)
