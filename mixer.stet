@@ -10,7 +10,7 @@ import ./floor { Bid, Floor, Seat }
 import ./notice { Notice }
 import ./options { BadOption, Options, Plan }
 import ./sound { Mix, ParticipantId, Voice, faded, limited }
-import ./stream { Stream, is_tail }
+import ./stream { Stream, has_moved_on, is_tail }
 
 pub type RosterError = already_joined | not_joined
 
@@ -44,8 +44,11 @@ pub type Mixer {
   claim every method except [mute, unmute, leave] {
     every anyone: ParticipantId { @is_muted(anyone) == (old self).is_muted(anyone) }
   }
-  claim every method except [pull, mute, leave] {
-    every anyone: ParticipantId { @is_flowing(anyone) == (old self).is_flowing(anyone) }
+  claim every pub method except [pull, mute, leave] {
+    every anyone: ParticipantId {
+      @is_flowing(anyone) == (old self).is_flowing(anyone)
+        and @time_behind(anyone) == (old self).time_behind(anyone)
+    }
   }
 
 spec fn Mixer.is_muted(self, id: ParticipantId) -> Bool {
@@ -65,6 +68,18 @@ spec fn Mixer.is_flowing(self, id: ParticipantId) -> Bool {
 }
 
 spec fn Mixer.is_late(self, id: ParticipantId) -> Bool { @is_flowing(id) and not @has_frame(id) }
+
+spec fn Mixer.time_behind(self, id: ParticipantId) -> Duration {
+  if @streams.get(id) is some(stream) { stream.time_behind } else { 0s }
+}
+
+spec fn all_moved_on(before: Mixer, after: Mixer, speakers: [ParticipantId]) -> Bool {
+  every id: ParticipantId {
+    if before.streams.get(id) is some(earlier) and after.streams.get(id) is some(later) {
+      has_moved_on(earlier, later, before.plan, speakers.has(id))
+    }
+  }
+}
 
 spec fn others_are_unchanged(before: Mixer, after: Mixer, id: ParticipantId) -> Bool {
   every other: ParticipantId {
@@ -133,10 +148,8 @@ export fn Mixer.leave(edit self, id: ParticipantId) fails RosterError {
 // thrown away, as are those that they push until they're unmuted. They still get a mix.
 export fn Mixer.mute(edit self, id: ParticipantId) fails RosterError {
   claim succeeds == @streams.has(id)
-  claim if succeeds {
-    @is_muted(id) and @waiting(id).size == 0 and not @is_flowing(id)
-  }
-
+  claim if succeeds { @is_muted(id) and @waiting(id).size == 0 }
+  claim not @is_flowing(id) and @time_behind(id) == 0s
   claim others_are_unchanged(old self, self, id)
 
   edit stream = @streams.get(id) else fail :not_joined
@@ -211,6 +224,14 @@ export fn Mixer.pull(edit self, now: Duration) -> Frame? {
     }
   }
 
+  // Anybody else gives up a frame too, or two while they're catching up.
+  claim if result is some(frame) { all_moved_on(old self, self, frame.speakers) }
+
+  // So catching up never costs somebody the samples that cover their next delay.
+  claim every id: ParticipantId {
+    @waiting(id).size >= min((old self).waiting(id).size - @plan.frame_size, @plan.allowance_size)
+  }
+
   // Every participant gets one mix, and all are the same size.
   claim if result is some(frame) {
     frame.mixes.map(mix => mix.listener) == (old @streams).keys()
@@ -240,7 +261,7 @@ export fn Mixer.pull(edit self, now: Duration) -> Frame? {
 
   if now < @due or now < @ready_at() { return none }
 
-  for _, edit stream in @streams { stream.begin_frame(@plan) }
+  @begin_frame()
   @floor.advance(@bids())
   mixes = @mixes()
 
@@ -271,6 +292,16 @@ export fn Mixer.pull(edit self, now: Duration) -> Frame? {
   notices = notice.between(@announced, speakers)
   @announced = speakers
   Frame { mixes, speakers, notices }
+}
+
+fn Mixer.begin_frame(edit self) {
+  claim every id: ParticipantId {
+    @waiting(id) == (old self).waiting(id)
+      and @time_behind(id) == (old self).time_behind(id)
+      and @is_flowing(id) == (old self).has_frame(id)
+  }
+
+  for _, edit stream in @streams { stream.begin_frame(@plan) }
 }
 
 fn Mixer.bids(self) -> List<Bid> {
@@ -307,10 +338,8 @@ fn Mixer.mixes(self) -> List<Mix> {
 
 fn Mixer.end_frame(edit self, speakers: [ParticipantId]) {
   claim every id: ParticipantId { is_tail(@waiting(id), (old self).waiting(id)) }
-  claim every id in speakers {
-    left = (old self).waiting(id).size - @plan.frame_size
-    left < 0 or @waiting(id).size == left
-  }
+  claim all_moved_on(old self, self, speakers)
+  claim every id: ParticipantId { @is_flowing(id) == (old self).is_flowing(id) }
 
   for id, edit stream in @streams { stream.end_frame(@plan, speakers.has(id)) }
 }

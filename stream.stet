@@ -14,7 +14,7 @@ pub type Stream {
   pub readonly detector: Detector,
 
   // How long more samples have been waiting than the allowance explains.
-  time_behind: Duration = 0s,
+  pub readonly time_behind: Duration = 0s,
 }
   claim if @is_muted { @inbox.waiting().is_empty() and not @is_flowing }
 
@@ -43,6 +43,8 @@ pub fn Stream.is_awaited(self, plan: Plan) -> Bool { @is_flowing and not @has_fr
 
 // Scores the frame that's about to be mixed.
 pub fn Stream.begin_frame(edit self, plan: Plan) {
+  claim @is_flowing == (@inbox.contents().size >= plan.frame_size)
+
   @is_flowing = @has_frame(plan)
   if @is_flowing {
     @detector.hear(@inbox.waiting()[..plan.frame_size])
@@ -55,14 +57,22 @@ pub spec fn is_tail(tail: [i16], whole: [i16]) -> Bool {
   tail.size <= whole.size and tail == whole[whole.size - tail.size..]
 }
 
+// Whether a stream has given up a frame, if it had one. It skips a second one only if it has been
+// behind for the buffer's time without a break, and doesn't have the floor.
+pub spec fn has_moved_on(before: Stream, after: Stream, plan: Plan, has_floor: Bool) -> Bool {
+  waiting = before.inbox.contents().size
+  is_behind = waiting >= plan.allowance_size + 2 * plan.frame_size
+  time_behind = if is_behind { before.time_behind + plan.frame_time } else { 0s }
+  skips = is_behind and time_behind >= plan.buffer_time and not has_floor
+  used = if waiting >= plan.frame_size { plan.frame_size } else { 0 }
+  skipped = if skips { plan.frame_size } else { 0 }
+  after.time_behind == time_behind and after.inbox.contents().size == waiting - used - skipped
+}
+
 // Moves past the frame that was mixed. Part of a frame stays until the rest of it arrives.
 pub fn Stream.end_frame(edit self, plan: Plan, has_floor: Bool) {
-  spec before = (old @inbox).contents()
-
-  claim is_tail(@inbox.contents(), before)
-  claim if has_floor and before.size >= plan.frame_size {
-    @inbox.contents().size == before.size - plan.frame_size
-  }
+  claim is_tail(@inbox.contents(), (old @inbox).contents())
+  claim has_moved_on(old self, self, plan, has_floor)
 
   if @has_frame(plan) { @inbox.remove(plan.frame_size) }
 
