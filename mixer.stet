@@ -6,10 +6,10 @@
 // A panic would end the conference server's process.
 must not panic
 
-import ./floor { Bid, Floor, Seat }
+import ./floor { Bid, Floor, Seat, fades_continue }
 import ./notice { Notice }
 import ./options { BadOption, Options, Plan }
-import ./sound { Mix, ParticipantId, Voice, faded, limited }
+import ./sound { Fade, Mix, ParticipantId, Voice, faded, full_gain, gain_at, limited }
 import ./stream { Stream, has_moved_on, is_tail }
 
 pub type RosterError = already_joined | not_joined
@@ -38,12 +38,14 @@ pub type Mixer {
   due: Duration,
 }
   claim @floor.max_speakers == @plan.max_speakers
+  claim @floor.frame_size == @plan.frame_size and @floor.fade_step == @plan.fade_step
   claim every method { @plan == old @plan }
   claim every method except [pull] { @due == old @due and @announced == old @announced }
   claim every method except [join, leave] { @streams.keys() == (old @streams).keys() }
   claim every method except [mute, unmute, leave] {
     every anyone: ParticipantId { @is_muted(anyone) == (old self).is_muted(anyone) }
   }
+  claim every method except [pull, mute, leave] { @floor == old @floor }
   claim every pub method except [pull, mute, leave] {
     every anyone: ParticipantId {
       @is_flowing(anyone) == (old self).is_flowing(anyone)
@@ -137,6 +139,11 @@ export fn Mixer.join(edit self, id: ParticipantId) fails RosterError {
 export fn Mixer.leave(edit self, id: ParticipantId) fails RosterError {
   claim succeeds == (old @streams).has(id)
   claim not @streams.has(id)
+  claim if succeeds {
+    @floor.seats == (old @floor).seats.filter(seat => seat.speaker != id)
+  }
+
+  claim if fails { identical(self, old self) }
   claim others_are_unchanged(old self, self, id)
 
   if not @streams.has(id) { fail :not_joined }
@@ -150,6 +157,11 @@ export fn Mixer.mute(edit self, id: ParticipantId) fails RosterError {
   claim succeeds == @streams.has(id)
   claim if succeeds { @is_muted(id) and @waiting(id).size == 0 }
   claim not @is_flowing(id) and @time_behind(id) == 0s
+  claim if succeeds {
+    @floor.seats == (old @floor).seats.filter(seat => seat.speaker != id)
+  }
+
+  claim if fails { identical(self, old self) }
   claim others_are_unchanged(old self, self, id)
 
   edit stream = @streams.get(id) else fail :not_joined
@@ -213,6 +225,15 @@ export fn Mixer.pull(edit self, now: Duration) -> Frame? {
       every i in 0..mix.samples.size {
         if (old self).others_are_quiet(mix.listener) { mix.samples[i] == 0 }
       }
+    }
+  }
+
+  // A gain starts at zero and never jumps, and nobody who has a frame is cut off without a fade.
+  // `fade_ends_in_time` carries this over a run of frames.
+  claim if result is not none { fades_continue(old @floor, @floor) }
+  claim if result is some(frame) {
+    every id: ParticipantId {
+      if (old self).has_frame(id) and (old @floor).gain(id) > 0 { frame.speakers.has(id) }
     }
   }
 
@@ -305,6 +326,8 @@ fn Mixer.begin_frame(edit self) {
 }
 
 fn Mixer.bids(self) -> List<Bid> {
+  claim every id: ParticipantId { @has_frame(id) == result.any(bid => bid.speaker == id) }
+
   @streams.filter_map((speaker, stream) => {
     if not stream.has_frame(@plan) { return none }
     Bid { speaker, activity: stream.detector.activity(), score: stream.detector.score }
@@ -347,5 +370,47 @@ fn Mixer.end_frame(edit self, speakers: [ParticipantId]) {
 proof fn quiet_adds_nothing(mixer: Mixer, seats: [Seat], listener: ParticipantId, i: Int) {
   claim if mixer.others_are_quiet(listener) {
     seats.sum(seat => mixer.share(seat, listener, i)) == 0
+  }
+}
+
+// Whether these are one speaker's fades in successive frames, all in the same direction.
+spec fn is_one_fade(fades: [Fade], step: Int, frame_size: Int) -> Bool {
+  fades.all(fade => fade.step == step)
+    and every n in 1..fades.size { fades[n].start == gain_at(fades[n - 1], frame_size) }
+}
+
+// From `fade_ms` into a fade, a sample is untouched if it's a fade in, and silent if it's a fade
+// out.
+pub proof fn fade_ends_in_time(
+  options: Options,
+  plan: Plan,
+  fades: [Fade],
+  n: Int,
+  i: Int,
+  sample: i16,
+) {
+  require plan.follows(options), 0 <= n < fades.size, 0 <= i < plan.frame_size
+  require n * plan.frame_size + i + 1 >= options.samples_in(options.fade_ms)
+
+  claim if is_one_fade(fades, plan.fade_step, plan.frame_size) {
+    faded(sample, fades[n], i) == sample
+  }
+
+  claim if is_one_fade(fades, -plan.fade_step, plan.frame_size) { faded(sample, fades[n], i) == 0 }
+
+  frames_add_up(fades, plan.fade_step, plan.frame_size, n, i + 1)
+  frames_add_up(fades, -plan.fade_step, plan.frame_size, n, i + 1)
+  prove plan.fade_step * (n * plan.frame_size + i + 1) >= full_gain
+}
+
+proof fn frames_add_up(fades: [Fade], step: Int, frame_size: Int, n: Int, count: Int) {
+  require 0 <= n < fades.size, frame_size >= 0, count >= 0
+
+  claim if is_one_fade(fades, step, frame_size) {
+    gain_at(fades[n], count) == gain_at(fades[0], n * frame_size + count)
+  }
+
+  if n > 0 {
+    frames_add_up(fades, step, frame_size, n - 1, frame_size + count)
   }
 }

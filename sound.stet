@@ -18,9 +18,14 @@ pub fn Fade.gain_after(self, count: FrameSize) -> Gain {
   (@start + @step * count).clamp(0, full_gain)
 }
 
+// The gain after `count` samples of a frame.
+pub spec fn gain_at(fade: Fade, count: Int) -> Int {
+  min(max(fade.start + fade.step * count, 0), full_gain)
+}
+
 // What the sample at position `i` of a frame becomes.
 pub spec fn faded(sample: Int, fade: Fade, i: Int) -> Int {
-  sample * min(max(fade.start + fade.step * (i + 1), 0), full_gain) / full_gain
+  sample * gain_at(fade, i + 1) / full_gain
 }
 
 // Returns a frame of samples with the fade applied.
