@@ -21,6 +21,7 @@ pub type Floor {
   pub readonly fade_step: FadeStep,
 }
   claim @seats.size <= @max_speakers
+  claim every seat in @seats { seat.fade.step != 0 }
   claim every j in 0..@seats.size {
     every k in 0..j { @seats[j].speaker != @seats[k].speaker }
   }
@@ -41,6 +42,38 @@ pub spec fn fades_continue(before: Floor, after: Floor) -> Bool {
   }
 }
 
+spec fn has_bid(bids: [Bid], speaker: ParticipantId) -> Bool {
+  any bid in bids { bid.speaker == speaker }
+}
+
+spec fn Floor.has_seat(self, speaker: ParticipantId) -> Bool {
+  any seat in @seats { seat.speaker == speaker }
+}
+
+// Whether somebody is fading in or fully heard.
+pub spec fn Floor.is_up(self, speaker: ParticipantId) -> Bool {
+  any seat in @seats { seat.speaker == speaker and seat.fade.step > 0 }
+}
+
+// Whether somebody who is speaking has a seat unless all are taken, and anybody else can only keep
+// one that they had, through a pause.
+pub spec fn is_fair_to(
+  speaker: ParticipantId,
+  activity: Activity,
+  before: Floor,
+  after: Floor,
+) -> Bool {
+  match activity {
+    :speaking => after.is_up(speaker) or after.seats.size == after.max_speakers
+    :pausing => if before.is_up(speaker) {
+      after.is_up(speaker) or after.seats.size == after.max_speakers
+    } else {
+      not after.is_up(speaker)
+    }
+    :silent => not after.is_up(speaker)
+  }
+}
+
 pub fn Floor.new(max_speakers: u32, frame_size: FrameSize, fade_step: FadeStep) -> Floor {
   Floor { max_speakers, frame_size, fade_step }
 }
@@ -56,20 +89,65 @@ pub fn Floor.remove(edit self, speaker: ParticipantId) {
 
 // Moves on to the next frame. A speaker with no bid has no audio to fade out, and goes at once.
 pub fn Floor.advance(edit self, bids: [Bid]) {
-  claim every seat in @seats { bids.any(bid => bid.speaker == seat.speaker) }
+  proved require bids.all_distinct(bid => bid.speaker)
+
+  claim every seat in @seats { has_bid(bids, seat.speaker) }
   claim fades_continue(old self, self)
   claim every bid in bids {
-    if (old self).gain(bid.speaker) > 0 { @seats.any(seat => seat.speaker == bid.speaker) }
+    if (old self).gain(bid.speaker) > 0 { @has_seat(bid.speaker) }
+  }
+
+  claim every bid in bids { is_fair_to(bid.speaker, bid.activity, old self, self) }
+
+  @finish_frame(bids)
+  chosen = @choose(bids)
+  @steer_fades(chosen)
+  @admit(chosen)
+
+  // If a seat is still free, too few were chosen for anybody eligible to have been left out.
+  prove if @seats.size < @max_speakers { chosen.size <= @seats.size } by {
+    pigeonhole(chosen, bid => bid.speaker, @seats.map(seat => seat.speaker))
+  }
+}
+
+// Starts each fade from where it got to, and frees the seats that have nothing left to play.
+fn Floor.finish_frame(edit self, bids: [Bid]) {
+  claim every seat in @seats {
+    seat.fade.start == (old self).gain(seat.speaker)
+      and seat.fade.start > 0
+      and has_bid(bids, seat.speaker)
+  }
+
+  claim every bid in bids {
+    @has_seat(bid.speaker) == ((old self).gain(bid.speaker) > 0)
+      and @is_up(bid.speaker) == (old self).is_up(bid.speaker)
   }
 
   for edit seat in @seats { seat.fade.start = seat.fade.gain_after(@frame_size) }
   @seats.retain(seat => seat.fade.start > 0 and bids.any(bid => bid.speaker == seat.speaker))
+}
 
-  chosen = @choose(bids)
+fn Floor.steer_fades(edit self, chosen: [Bid]) {
+  claim @seats.size == old @seats.size
+  claim every k, seat in @seats {
+    seat.speaker == (old @seats)[k].speaker
+      and seat.fade.start == (old @seats)[k].fade.start
+      and seat.fade.step == if has_bid(chosen, seat.speaker) { @fade_step } else { -@fade_step }
+  }
+
   for edit seat in @seats {
     is_chosen = chosen.any(bid => bid.speaker == seat.speaker)
     seat.fade.step = if is_chosen { @fade_step } else { -@fade_step }
   }
+}
+
+fn Floor.admit(edit self, chosen: [Bid]) {
+  claim (old @seats).is_prefix_of(@seats)
+  claim every k in old @seats.size..@seats.size {
+    has_bid(chosen, @seats[k].speaker) and @seats[k].fade == Fade { start: 0, step: @fade_step }
+  }
+
+  claim @seats.size == @max_speakers or every bid in chosen { @has_seat(bid.speaker) }
 
   for bid in chosen {
     if @seats.size < @max_speakers and not @seats.any(seat => seat.speaker == bid.speaker) {
@@ -80,6 +158,18 @@ pub fn Floor.advance(edit self, bids: [Bid]) {
 
 // Returns the bids that deserve a seat, best first. Of two that tie, the earlier wins.
 fn Floor.choose(self, bids: [Bid]) -> List<Bid> {
+  proved require bids.all_distinct(bid => bid.speaker)
+  claim result.all_distinct(bid => bid.speaker) and result.size <= @max_speakers
+  claim every bid in result {
+    bids.has(bid) and is_eligible(bid.activity, @is_held_by(bid.speaker))
+  }
+
+  claim every bid in bids {
+    if is_eligible(bid.activity, @is_held_by(bid.speaker)) {
+      result.has(bid) or result.size == @max_speakers
+    }
+  }
+
   var chosen = bids.filter(bid => is_eligible(bid.activity, @is_held_by(bid.speaker)))
   chosen.sort_by(bid => rank(bid, @is_held_by(bid.speaker)))
   chosen.truncate(@max_speakers)

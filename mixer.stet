@@ -6,10 +6,11 @@
 // A panic would end the conference server's process.
 must not panic
 
-import ./floor { Bid, Floor, Seat, fades_continue }
+import ./floor { Bid, Floor, Seat, fades_continue, is_fair_to }
 import ./notice { Notice }
 import ./options { BadOption, Options, Plan }
 import ./sound { Fade, Mix, ParticipantId, Voice, faded, full_gain, gain_at, limited }
+import ./speech { Activity }
 import ./stream { Stream, has_moved_on, is_tail }
 
 pub type RosterError = already_joined | not_joined
@@ -73,6 +74,10 @@ spec fn Mixer.is_late(self, id: ParticipantId) -> Bool { @is_flowing(id) and not
 
 spec fn Mixer.time_behind(self, id: ParticipantId) -> Duration {
   if @streams.get(id) is some(stream) { stream.time_behind } else { 0s }
+}
+
+spec fn Mixer.next_activity(self, id: ParticipantId) -> Activity {
+  if @streams.get(id) is some(stream) { stream.next_activity(@plan) } else { :silent }
 }
 
 spec fn all_moved_on(before: Mixer, after: Mixer, speakers: [ParticipantId]) -> Bool {
@@ -228,6 +233,13 @@ export fn Mixer.pull(edit self, now: Duration) -> Frame? {
     }
   }
 
+  // A free place goes to somebody who is speaking, and to nobody else.
+  claim if result is not none {
+    every id: ParticipantId {
+      is_fair_to(id, (old self).next_activity(id), old @floor, @floor)
+    }
+  }
+
   // A gain starts at zero and never jumps, and nobody who has a frame is cut off without a fade.
   // `fade_ends_in_time` carries this over a run of frames.
   claim if result is not none { fades_continue(old @floor, @floor) }
@@ -322,11 +334,21 @@ fn Mixer.begin_frame(edit self) {
       and @is_flowing(id) == (old self).has_frame(id)
   }
 
+  claim every id: ParticipantId {
+    if @streams.get(id) is some(stream) and stream.is_flowing {
+      stream.detector.activity() == (old self).next_activity(id)
+    }
+  }
+
   for _, edit stream in @streams { stream.begin_frame(@plan) }
 }
 
 fn Mixer.bids(self) -> List<Bid> {
   claim every id: ParticipantId { @has_frame(id) == result.any(bid => bid.speaker == id) }
+  claim result.all_distinct(bid => bid.speaker)
+  claim every bid in result {
+    @streams.get(bid.speaker) is some(stream) and bid.activity == stream.detector.activity()
+  }
 
   @streams.filter_map((speaker, stream) => {
     if not stream.has_frame(@plan) { return none }

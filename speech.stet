@@ -102,6 +102,13 @@ pub fn Detector.hear(edit self, samples: [i16]) {
   (@phase, @sum, @count) = (phase, sum, count)
 }
 
+// The same, for claims, which can't edit a value.
+pub fn Detector.after_hearing(self, samples: [i16]) -> Detector {
+  var detector = self
+  detector.hear(samples)
+  detector
+}
+
 // Lets time pass without speech. A stall isn't passed to `hear` as zeros, because a hum would stand
 // out from those when it came back.
 pub fn Detector.pass_time(edit self, time: Duration) {

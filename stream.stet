@@ -2,7 +2,7 @@
 
 import ./inbox { Inbox }
 import ./options { Plan }
-import ./speech { Detector }
+import ./speech { Activity, Detector }
 
 pub type Stream {
   pub readonly is_muted: Bool = false,
@@ -41,9 +41,16 @@ pub fn Stream.frame(self, plan: Plan) -> [i16] {
 // Only a flowing stream is waited for, so a long stall holds the meeting up just once.
 pub fn Stream.is_awaited(self, plan: Plan) -> Bool { @is_flowing and not @has_frame(plan) }
 
+// What the detector will make of the next frame. Without one, there's nothing to hear.
+pub spec fn Stream.next_activity(self, plan: Plan) -> Activity {
+  if @inbox.contents().size < plan.frame_size { return :silent }
+  @detector.after_hearing(@inbox.contents()[..plan.frame_size]).activity()
+}
+
 // Scores the frame that's about to be mixed.
 pub fn Stream.begin_frame(edit self, plan: Plan) {
   claim @is_flowing == (@inbox.contents().size >= plan.frame_size)
+  claim if @is_flowing { @detector.activity() == (old self).next_activity(plan) }
 
   @is_flowing = @has_frame(plan)
   if @is_flowing {
