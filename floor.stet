@@ -74,6 +74,22 @@ pub spec fn is_fair_to(
   }
 }
 
+// Whether speech comes before anything else, when `speaking` people are speaking. With room for
+// them all, none of them is faded out, or waits for more than another's fade. With no room to
+// spare, everybody else is faded out.
+pub spec fn Floor.puts_speech_first(
+  self,
+  speaker: ParticipantId,
+  activity: Activity,
+  speaking: Int,
+) -> Bool {
+  if activity is not :speaking { return speaking < @max_speakers or not @is_up(speaker) }
+  awaits_fade = not @has_seat(speaker) and any seat in @seats { seat.fade.step < 0 }
+  speaking > @max_speakers or @is_up(speaker) or awaits_fade
+}
+
+pub spec fn count_speaking(bids: [Bid]) -> Int { bids.count(bid => bid.activity is :speaking) }
+
 pub fn Floor.new(max_speakers: u32, frame_size: FrameSize, fade_step: FadeStep) -> Floor {
   Floor { max_speakers, frame_size, fade_step }
 }
@@ -98,6 +114,9 @@ pub fn Floor.advance(edit self, bids: [Bid]) {
   }
 
   claim every bid in bids { is_fair_to(bid.speaker, bid.activity, old self, self) }
+  claim every bid in bids {
+    @puts_speech_first(bid.speaker, bid.activity, count_speaking(bids))
+  }
 
   @finish_frame(bids)
   chosen = @choose(bids)
@@ -107,6 +126,13 @@ pub fn Floor.advance(edit self, bids: [Bid]) {
   // If a seat is still free, too few were chosen for anybody eligible to have been left out.
   prove if @seats.size < @max_speakers { chosen.size <= @seats.size } by {
     pigeonhole(chosen, bid => bid.speaker, @seats.map(seat => seat.speaker))
+  }
+
+  // If every seat is taken by one of the chosen, then all of the chosen have one.
+  prove if @seats.size == @max_speakers and @seats.all(seat => seat.fade.step > 0) {
+    every bid in chosen { @has_seat(bid.speaker) }
+  } by {
+    pigeonhole(@seats, seat => seat.speaker, chosen.map(bid => bid.speaker))
   }
 }
 
@@ -170,8 +196,19 @@ fn Floor.choose(self, bids: [Bid]) -> List<Bid> {
     }
   }
 
+  claim every bid in bids {
+    if bid.activity is :speaking and count_speaking(bids) <= @max_speakers { result.has(bid) }
+  }
+
+  claim every bid in result {
+    bid.activity is :speaking or count_speaking(bids) < @max_speakers
+  }
+
   var chosen = bids.filter(bid => is_eligible(bid.activity, @is_held_by(bid.speaker)))
   chosen.sort_by(bid => rank(bid, @is_held_by(bid.speaker)))
+  prove count_speaking(chosen) == count_speaking(bids)
+  proof speaking_come_first(chosen)
+
   chosen.truncate(@max_speakers)
   chosen
 }
@@ -190,4 +227,14 @@ table is_eligible(activity: Activity, is_holder: Bool) -> Bool {
 // counts double, so that the floor doesn't flap between two similar voices.
 fn rank(bid: Bid, is_holder: Bool) -> (Bool, Int) {
   (bid.activity is not :speaking, if is_holder { -2 * bid.score - 1 } else { -bid.score })
+}
+
+proof fn speaking_come_first(bids: [Bid]) {
+  require every j in 0..bids.size {
+    every k in 0..j {
+      if bids[j].activity is :speaking { bids[k].activity is :speaking }
+    }
+  }
+
+  claim every k, bid in bids { (bid.activity is :speaking) == (k < count_speaking(bids)) }
 }

@@ -6,7 +6,7 @@
 // A panic would end the conference server's process.
 must not panic
 
-import ./floor { Bid, Floor, Seat, fades_continue, is_fair_to }
+import ./floor { Bid, Floor, Seat, count_speaking, fades_continue, is_fair_to }
 import ./notice { Notice }
 import ./options { BadOption, Options, Plan }
 import ./sound { Fade, Mix, ParticipantId, Voice, faded, full_gain, gain_at, limited }
@@ -78,6 +78,10 @@ spec fn Mixer.time_behind(self, id: ParticipantId) -> Duration {
 
 spec fn Mixer.next_activity(self, id: ParticipantId) -> Activity {
   if @streams.get(id) is some(stream) { stream.next_activity(@plan) } else { :silent }
+}
+
+spec fn Mixer.speaking_count(self) -> Int {
+  @streams.keys().count(id => @next_activity(id) is :speaking)
 }
 
 spec fn all_moved_on(before: Mixer, after: Mixer, speakers: [ParticipantId]) -> Bool {
@@ -240,6 +244,13 @@ export fn Mixer.pull(edit self, now: Duration) -> Frame? {
     }
   }
 
+  // Only other speech can keep a speaker from being heard. What's judged to be noise never does.
+  claim if result is not none {
+    every id: ParticipantId {
+      @floor.puts_speech_first(id, (old self).next_activity(id), (old self).speaking_count())
+    }
+  }
+
   // A gain starts at zero and never jumps, and nobody who has a frame is cut off without a fade.
   // `fade_ends_in_time` carries this over a run of frames.
   claim if result is not none { fades_continue(old @floor, @floor) }
@@ -295,7 +306,10 @@ export fn Mixer.pull(edit self, now: Duration) -> Frame? {
   if now < @due or now < @ready_at() { return none }
 
   @begin_frame()
-  @floor.advance(@bids())
+  bids = @bids()
+  prove count_speaking(bids) == (old self).speaking_count()
+
+  @floor.advance(bids)
   mixes = @mixes()
 
   // Scoring changed no input, so the mixes are of the samples that were waiting at the call.
@@ -349,6 +363,10 @@ fn Mixer.bids(self) -> List<Bid> {
   claim every bid in result {
     @streams.get(bid.speaker) is some(stream) and bid.activity == stream.detector.activity()
   }
+
+  claim count_speaking(result) == @streams.keys().count(id => {
+    @has_frame(id) and @streams.get(id) is some(stream) and stream.detector.activity() is :speaking
+  })
 
   @streams.filter_map((speaker, stream) => {
     if not stream.has_frame(@plan) { return none }
