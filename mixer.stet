@@ -40,6 +40,7 @@ pub type Mixer {
 }
   claim @floor.max_speakers == @plan.max_speakers
   claim @floor.frame_size == @plan.frame_size and @floor.fade_step == @plan.fade_step
+  claim @announced.all_distinct(id => id)
   claim every method { @plan == old @plan }
   claim every method except [pull] { @due == old @due and @announced == old @announced }
   claim every method except [join, leave] { @streams.keys() == (old @streams).keys() }
@@ -302,6 +303,8 @@ export fn Mixer.pull(edit self, now: Duration) -> Frame? {
   claim if result is some(frame) {
     @announced == frame.speakers and notice.are_exact(frame.notices, old @announced, frame.speakers)
   }
+
+  claim if result is some(frame) { notice.are_in_order(frame.notices) }
 
   if now < @due or now < @ready_at() { return none }
 

@@ -15,9 +15,17 @@ pub spec fn are_exact(notices: [Notice], before: [ParticipantId], after: [Partic
   }
 }
 
+// Whether nobody has two notices, and all those who left come before any who came.
+pub spec fn are_in_order(notices: [Notice]) -> Bool {
+  notices.all_distinct(notice => notice.speaker) and every i in 1..notices.size {
+    notices[i - 1].change is :left_floor or notices[i].change is :took_floor
+  }
+}
+
 // Those who left come first, so a caller who follows the notices never has too many speakers.
 pub fn between(before: [ParticipantId], after: [ParticipantId]) -> List<Notice> {
   claim are_exact(result, before, after)
+  claim if before.all_distinct(id => id) and after.all_distinct(id => id) { are_in_order(result) }
 
   left = before.filter(speaker => not after.has(speaker))
   came = after.filter(speaker => not before.has(speaker))
