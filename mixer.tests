@@ -1,4 +1,5 @@
 import ./signals { hum, silence, talk, typing, uneven_typing }
+import ./speech { Detector }
 
 // A frame is 10 ms, the allowance 40 ms, and a fade 20 ms.
 const narrowband = Options { sample_rate: 8000 }
@@ -13,8 +14,8 @@ fn meeting(size: Size, options: Options = narrowband) -> Mixer {
 
 // Pushes each participant's input on time, and returns the frames.
 fn Mixer.play(edit self, inputs: [List<i16>]) -> List<Frame> {
-  List.filled_by(inputs[0].size / frame_size, number => {
-    for id, input in inputs { _ = @push(u64(id), input.chunk(number, frame_size)) }
+  List.filled_by(inputs[0].size / @plan.frame_size, number => {
+    for id, input in inputs { _ = @push(u64(id), input.chunk(number, @plan.frame_size)) }
     @pull(@ready_at()) else panic("a frame is ready at the time that the mixer gave")
   })
 }
@@ -64,6 +65,13 @@ test "of many who talk at once, the strongest few are mixed" {
   expect heard_by(frames, 1)[2000..] == inputs[3][2000..]
 }
 
+test "a near voice takes the only seat from a distant one, but not from an equal" {
+  (level, winner) = each((300.0, 1), (4000.0, 0))
+  var mixer = meeting(2, Options { ..narrowband, max_speakers: 1 })
+  frames = mixer.play([talk(2000, level), silence(500) + talk(1500)])
+  expect frames[49].speakers == [0] and frames[199].speakers == [u64(winner)]
+}
+
 test "noise that starts loudly doesn't take the only seat from a speaker" {
   var mixer = meeting(2, Options { ..narrowband, max_speakers: 1 })
   voice = talk(2000, each(300.0, 2000.0))
@@ -79,6 +87,16 @@ test "eleven uneven typists get neither the talker's seat nor a free one" {
   frames = mixer.play(inputs)
   expect notices_in(frames) == ["0 took_floor"]
   expect heard_by(frames, 11)[800..] == voice[800..]
+}
+
+test "speech is told from keys at any sample rate and frame length" {
+  rate = each(16_000, 48_000, 192_000)
+  frame_ms = each(1, 20, 120)
+  var mixer = meeting(2, Options { sample_rate: u32(rate), frame_ms: u32(frame_ms) })
+  keys = uneven_typing(1200, 1).flat_map(sample => List.filled(rate / 8000, sample))
+  frames = mixer.play([talk(1200, rate: rate), keys])
+  expect notices_in(frames) == ["0 took_floor"]
+  expect frames[79 / frame_ms].speakers == [0]
 }
 
 test "the sizes of the pushes make no difference" {
@@ -126,6 +144,13 @@ test "a speaker is heard again straight after a stall" {
   _ = mixer.play([voice[..2400].list()])
   expect heard_by(mixer.pull_all(400ms), 1) == silence(100)
   expect heard_by(mixer.play([voice[2400..].list()]), 1)[160..] == voice[2560..]
+}
+
+test "a speaker who finished before a stall doesn't get the floor back by typing" {
+  var mixer = meeting(2)
+  _ = mixer.play([talk(500) + silence(50)])
+  _ = mixer.pull_all(1s)
+  expect heard_by(mixer.play([typing(500)]), 1) == silence(500)
 }
 
 test "frames keep coming when nobody sends anything" {
@@ -224,6 +249,14 @@ test "a stream that a stall left behind catches up while it's unheard" {
   _ = mixer.push(0, silence(400))
   _ = mixer.play([silence(1000)])
   expect mixer.backlog_ms(0) == 40
+}
+
+test "the frames that a stream skips are still listened to for speech" {
+  var mixer = meeting(1)
+  keys = typing(1400)
+  _ = mixer.push(0, keys[..3200])
+  _ = mixer.play([keys[3200..].list()])
+  expect mixer.streams[0].detector == Detector(8000).after_hearing(keys[..8 * 1360])
 }
 
 test "a speaker who is behind loses nothing" {

@@ -32,6 +32,12 @@ test "uneven keys aren't speech, even when one rings into the next" {
   expect ms_until_speech(uneven_typing(20_000, each(0..8), each(0.005, 0.01, 0.02))) is none
 }
 
+// Rings this long do get through now and then, when two or three strikes fall just so.
+test "keys that ring for long seldom pass for speech" {
+  spells = List.filled_by(30, seed => uneven_typing(20_000, seed, decay: 0.02))
+  expect spells.count(keys => ms_until_speech(keys) is not none) <= 2
+}
+
 test "a voice's own pulses aren't taken for keys" {
   formants = each((730.0, 1090.0), (300.0, 870.0), (530.0, 1840.0))
   voice = silence(each(100, 103, 107)) + vowels(1000, each(80.0, 110.0, 160.0, 240.0), formants)
