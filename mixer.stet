@@ -40,8 +40,10 @@ pub type Mixer {
 }
   claim @floor.max_speakers == @plan.max_speakers
   claim @floor.frame_size == @plan.frame_size and @floor.fade_step == @plan.fade_step
+  claim every seat in @floor.seats { @streams.has(seat.speaker) and not @is_muted(seat.speaker) }
   claim @announced.all_distinct(id => id)
   claim every method { @plan == old @plan }
+  claim every method { succeeds or identical(self, old self) }
   claim every method except [pull] { @due == old @due and @announced == old @announced }
   claim every method except [join, leave] { @streams.keys() == (old @streams).keys() }
   claim every method except [mute, unmute, leave] {
@@ -153,7 +155,6 @@ export fn Mixer.leave(edit self, id: ParticipantId) fails RosterError {
     @floor.seats == (old @floor).seats.filter(seat => seat.speaker != id)
   }
 
-  claim if fails { identical(self, old self) }
   claim others_are_unchanged(old self, self, id)
 
   if not @streams.has(id) { fail :not_joined }
@@ -171,7 +172,6 @@ export fn Mixer.mute(edit self, id: ParticipantId) fails RosterError {
     @floor.seats == (old @floor).seats.filter(seat => seat.speaker != id)
   }
 
-  claim if fails { identical(self, old self) }
   claim others_are_unchanged(old self, self, id)
 
   edit stream = @streams.get(id) else fail :not_joined
