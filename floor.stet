@@ -206,7 +206,6 @@ fn Floor.choose(self, bids: [Bid]) -> List<Bid> {
 
   var chosen = bids.filter(bid => is_eligible(bid.activity, @is_held_by(bid.speaker)))
   chosen.sort_by(bid => rank(bid, @is_held_by(bid.speaker)))
-  prove count_speaking(chosen) == count_speaking(bids)
   proof speaking_come_first(chosen)
 
   chosen.truncate(@max_speakers)

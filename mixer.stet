@@ -442,7 +442,6 @@ pub proof fn fade_ends_in_time(
   claim if is_one_fade(fades, -plan.fade_step, plan.frame_size) { faded(sample, fades[n], i) == 0 }
 
   frames_add_up(fades, plan.fade_step, plan.frame_size, n, i + 1)
-  frames_add_up(fades, -plan.fade_step, plan.frame_size, n, i + 1)
   prove plan.fade_step * (n * plan.frame_size + i + 1) >= full_gain
 }
 
