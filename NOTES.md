@@ -2,7 +2,8 @@
 
 ## Open questions
 - **What is the allowance measured from?** Samples have no timestamps, so frames follow the caller's clock. A frame is due when its time has passed, and a late participant can hold it for the allowance beyond that. Sending quickly never speeds the meeting up.
-- **May a speaker's first sound be lost?** Telling speech from a click takes 40 to 80 ms of voice. The mixer doesn't delay everybody to look ahead, so that much of a new turn is lost, along with a hiss such as "s" before it.
+- **May a speaker's first sound be lost?** Telling speech from a click takes 40 to 80 ms of voice. The mixer doesn't delay everybody to look ahead, so that much of a new turn is lost, along with a hiss such as "s" before it. A first syllable that's short, wavers or has keys over it can be lost whole.
+- **Which is worse, a typist in a free place or a clipped first word?** A stricter test for keys also misses more real syllables. As it's set, keys that ring for long get through now and then. `min_repeated_power` in speech.stet sets the balance.
 - **Is whispering speech?** It has no pitch, and pitch is what sets a voice apart from clatter, so it doesn't earn the floor. Music can.
 
 ## Rules that must always hold
@@ -20,6 +21,7 @@
 - A hum that starts suddenly is like a vowel for its first 100 ms or so. It can take a free or paused place for about a second, or briefly that of somebody who has barely begun.
 - A speaker's audio isn't filtered or leveled, so their own typing is heard while they have the floor.
 - A speaker who is muted, leaves or misses a frame loses the floor in the next frame, with a notice and no fade.
+- A stall counts as a pause in speech.
 - Only somebody who supplied the last frame is waited for. So a newcomer, a muted person and one who has already stalled delay nobody.
 - Only whole frames are mixed. Part of one waits for the rest, and late samples are played late.
 - A stream that has had more than the allowance and a frame to spare for `buffer_ms` skips every other frame until it has caught up, but never while it has the floor.

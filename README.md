@@ -49,10 +49,10 @@ There are also `leave`, `mute` and `unmute`. Any thread may call a `meeting::Mix
 |-|-|-|
 | `sample_rate` | 48,000 | From 8,000 to 192,000 |
 | `frame_ms` | 10 | From 1 to 120, and a whole number of samples |
-| `max_speakers` | 3 | How many can be heard at once |
+| `max_speakers` | 3 | How many can be heard at once. At least 1 |
 | `allowance_ms` | 40 | How long a frame waits for late samples |
 | `fade_ms` | 20 | How long a speaker takes to fade in or out |
-| `buffer_ms` | 500 | How much of one person's audio can wait. Beyond that, `push` drops the oldest and returns the count |
+| `buffer_ms` | 500 | How much of one person's audio can wait, which has to cover the allowance and two frames. Beyond that, `push` drops the oldest and returns the count |
 
 Fifteen minutes of twelve people all talking takes about 0.8 s of one core. A thousand people take about 8% of a core.
 
@@ -63,15 +63,25 @@ For any samples and any order of calls:
 - A mix is exactly the sum of the other speakers' faded samples, clipped to 16 bits. The listener's own samples are never in it.
 - A muted participant adds nothing to any mix, and stays muted until they're unmuted or leave. None of their samples are kept for later.
 - Every frame has one mix for each connected participant, and every mix is one frame long.
-- A frame becomes ready no earlier than the end of its time, and no later than the allowance after that. Delays don't add up.
+- A frame is ready at the end of its time, unless somebody who supplied the last one is late. Then it's ready when their samples come, and no later than the allowance. One stall holds only one frame, and delays don't add up.
+- Each frame uses one frame of everybody's waiting samples, if they have that many, oldest first. A second is skipped exactly when somebody without the floor has been behind for `buffer_ms`.
 - No frame has more than `max_speakers` voices, counting those that are fading.
-- Every change of speakers has a notice, and no notice is false.
-- No call panics. Running out of memory still ends the process.
+- Somebody who is speaking gets a place if one is free, and nobody else is given one. Somebody who is silent is faded out.
+- If no more than `max_speakers` are speaking, none of them is faded out, and one waits for a place only while somebody else is fading out. If that many or more are speaking, everybody else is faded out.
+- A speaker's gain starts at zero, and goes on from where the last frame left it. A fade that isn't reversed ends within `fade_ms`, by the smallest steps that allow that. Only a mute, a leave or a missed frame cuts a speaker off without one.
+- Every change of speakers has one notice, no notice is false, and those who left come first.
+- Options are accepted exactly when they keep the rules in the table above, and a refusal names one that doesn't. The frame, the allowance, the buffer and the fade are the sizes that were asked for.
+- A refused call changes nothing, and no call panics. Running out of memory still ends the process.
+
+The proofs stop at the speech detector. "Speaking" and "silent" above are its verdicts on a participant's next frame, and nothing proves that they're right.
 
 ## What's only tested
 
-- Who is chosen to be heard, and so that anybody is: telling speech from noise, ranking speakers and timing their fades. The tests use made-up voices, keys and hum, so try it on your own recordings.
-- Which late streams are waited for, catching up after a stall, refusing bad options, and that notices come once and in order.
-- The C++ wrapper and its lock. Its tests also check the rules above on the built library, in random meetings.
+- Telling speech from noise, and so that anybody is heard, and how long a pause may last. The tests use made-up voices, hum, and even and uneven keys, so try it on your own recordings.
+- Who wins when more people want a place than there's room for, among those who are speaking or among those who have paused.
+- That the detector hears each sample once, and starts afresh after a mute or a leave.
+- The C++ wrapper and its lock. Its tests also check the rules on echo, muting, sizes, delay and notices on the built library, in random meetings.
+
+Keys that ring for long can still pass for speech, and then hold a free place for a second. In 100 minutes of made-up uneven typing, that never happened when a ring fell by 1/e in 10 ms, and happened about 11 times when it took 20 ms. A room's echo makes it likelier.
 
 The plain C functions check at run time that a time is within 2^60 microseconds of zero, and end the process if it isn't. A `steady_clock` time always is.

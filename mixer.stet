@@ -245,7 +245,7 @@ export fn Mixer.pull(edit self, now: Duration) -> Frame? {
     }
   }
 
-  // Only other speech can keep a speaker from being heard. What's judged to be noise never does.
+  // Only other speech can keep a speaker from being heard, for longer than a fade takes.
   claim if result is not none {
     every id: ParticipantId {
       @floor.puts_speech_first(id, (old self).next_activity(id), (old self).speaking_count())
