@@ -80,6 +80,13 @@ test "noise that starts loudly doesn't take the only seat from a speaker" {
   expect heard_by(mixer.play([voice, noise]), 1)[800..] == voice[800..]
 }
 
+test "a motor that's switched on doesn't cut off a quiet speaker" {
+  (pitch, after_ms) = each((100.0, 150), (115.0, 3000))
+  var mixer = meeting(2, Options { ..narrowband, max_speakers: 1 })
+  frames = mixer.play([talk(after_ms + 1000, 300.0), silence(after_ms) + hum(1000, 8000.0, pitch)])
+  expect notices_in(frames) == ["0 took_floor"]
+}
+
 test "eleven uneven typists get neither the talker's seat nor a free one" {
   var mixer = meeting(12)
   voice = talk(20_000)
