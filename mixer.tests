@@ -87,6 +87,24 @@ test "a motor that's switched on doesn't cut off a quiet speaker" {
   expect notices_in(frames) == ["0 took_floor"]
 }
 
+type FrameMs = u32 where 1 <= it <= 120
+type Level = Int where 300 <= it <= 32_000
+type HumPitch = Int where 40 <= it <= 400
+
+test "no hum interrupts a speaker, whenever it starts" (
+  frame_ms: FrameMs,
+  voice_level: Level,
+  hum_level: Level,
+  pitch: HumPitch,
+  delay: u8,
+) {
+  var mixer = meeting(2, Options { ..narrowband, frame_ms, max_speakers: 1 })
+  after_ms = 200 + 4 * Int(delay)
+  noise = silence(after_ms) + hum(1000, F64(each(hum_level, 32_000)), F64(pitch))
+  frames = mixer.play([talk(after_ms + 1000, F64(each(300, voice_level))), noise])
+  expect notices_in(frames) == ["0 took_floor"]
+}
+
 test "eleven uneven typists get neither the talker's seat nor a free one" {
   var mixer = meeting(12)
   voice = talk(20_000)
