@@ -17,8 +17,8 @@
 
 ## Other rules
 - A speaker keeps the floor for a second after their last speech, but after 300 ms gives way to anybody who is speaking.
-- With the floor full, an interrupter needs more than twice the weakest speaker's score, and is heard once that speaker has faded out. Of two newcomers who tie, the one who joined first wins.
-- A hum that starts suddenly is like a vowel for its first 100 ms or so. It can take a free or paused place for about a second, or briefly that of somebody who has barely begun.
+- With the floor full, an interrupter needs half a second of speaking and more than twice the weakest speaker's score, and is heard once that speaker has faded out. Of two newcomers, one who has spoken for half a second comes first, and if they tie, the one who joined first wins.
+- A hum that starts suddenly is like a vowel for up to half a second, or about 100 ms at a mains pitch. It can take a free or paused place, and keep it as a speaker would.
 - A speaker's audio isn't filtered or leveled, so their own typing is heard while they have the floor.
 - A speaker who is muted, leaves or misses a frame loses the floor in the next frame, with a notice and no fade.
 - A stall counts as a pause in speech.

@@ -6,7 +6,14 @@ import ./speech { Activity, Score }
 pub type FadeStep = Int where 1 <= it <= full_gain
 
 // Somebody who could be heard in the next frame.
-pub data Bid { speaker: ParticipantId, activity: Activity, score: Score }
+pub data Bid {
+  speaker: ParticipantId,
+  activity: Activity,
+  score: Score,
+
+  // Whether they've been speaking for too long to be a noise that has just started.
+  is_established: Bool = false,
+}
 
 // A place on the floor, with its speaker's fade in the current frame.
 pub data Seat { speaker: ParticipantId, fade: Fade }
@@ -222,10 +229,19 @@ table is_eligible(activity: Activity, is_holder: Bool) -> Bool {
   _         | _    => false
 }
 
-// Lower is better. Anybody who's speaking comes before somebody who has paused. A holder's score
-// counts double, so that the floor doesn't flap between two similar voices.
-fn rank(bid: Bid, is_holder: Bool) -> (Bool, Int) {
-  (bid.activity is not :speaking, if is_holder { -2 * bid.score - 1 } else { -bid.score })
+// Lower is better. A holder's score counts double, so that the floor doesn't flap between two
+// similar voices.
+fn rank(bid: Bid, is_holder: Bool) -> (Int, Int) {
+  score = if is_holder { 2 * bid.score + 1 } else { bid.score }
+  (tier(bid.activity, is_holder, bid.is_established), -score)
+}
+
+// A sound that has only just begun may be a noise, so however loud, it can't interrupt a speaker.
+table tier(activity: Activity, is_holder: Bool, is_established: Bool) -> Int {
+  :speaking | true  | _     => 0
+  :speaking | false | true  => 0
+  :speaking | false | false => 1
+  _         | _     | _     => 2
 }
 
 proof fn speaking_come_first(bids: [Bid]) {

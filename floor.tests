@@ -2,7 +2,7 @@
 fn floor_for(max_speakers: u32) -> Floor { Floor(max_speakers, 2, full_gain / 4) }
 
 fn speaking(speaker: ParticipantId, score: Score) -> Bid {
-  Bid { speaker, activity: :speaking, score }
+  Bid { speaker, activity: :speaking, score, is_established: true }
 }
 
 // Returns the speakers in each frame.
@@ -29,6 +29,15 @@ test "an interrupter needs more than twice the score, and waits for the fade" {
   expect floor.run(2, [speaking(1, 100)]) == [[1], [1]]
   expect floor.run(3, [speaking(2, 200), speaking(1, 100)]) == [[1], [1], [1]]
   expect floor.run(4, [speaking(1, 100), speaking(2, 210)]) == [[1], [1], [2], [2]]
+}
+
+test "a sound that has just begun can have a free or paused seat, but not a speaker's" {
+  var floor = floor_for(1)
+  faint = Bid { ..speaking(1, 1), is_established: false }
+  loud = Bid { ..speaking(2, 30_000), is_established: false }
+  expect floor.run(2, [faint]) == [[1], [1]]
+  expect floor.run(3, [faint, loud]) == [[1], [1], [1]]
+  expect floor.run(3, [Bid { ..faint, activity: :pausing }, loud]) == [[1], [1], [2]]
 }
 
 test "a speaker keeps the floor through a pause, until somebody else needs it" {

@@ -373,7 +373,12 @@ fn Mixer.bids(self) -> List<Bid> {
 
   @streams.filter_map((speaker, stream) => {
     if not stream.has_frame(@plan) { return none }
-    Bid { speaker, activity: stream.detector.activity(), score: stream.detector.score }
+    Bid {
+      speaker,
+      activity: stream.detector.activity(),
+      score: stream.detector.score,
+      is_established: stream.detector.is_established,
+    }
   })
 }
 

@@ -76,6 +76,12 @@ pub type Detector {
   voiced_blocks: Size = 0,
   since_speech: Duration = longest_pause,
   pub readonly score: Score = 0,
+
+  // The blocks that have been heard while speaking since the last silence, up to a limit.
+  speaking_blocks: Size = 0,
+
+  // Whether that speech has gone on for as long as it takes a new hum to become the background.
+  pub readonly is_established: Bool = false,
 }
   claim 0 <= @count * analysis_rate <= @phase < @sample_rate
   claim -32_768 * @count <= @sum <= 32_768 * @count
@@ -113,7 +119,7 @@ pub fn Detector.after_hearing(self, samples: [i16]) -> Detector {
 // out from those when it came back.
 pub fn Detector.pass_time(edit self, time: Duration) {
   @since_speech += time
-  if @activity() is :silent { @score = 0 }
+  if @activity() is :silent { (@score, @speaking_blocks, @is_established) = (0, 0, false) }
 }
 
 // Favors the band around 600 Hz, where vowels are strongest, over mains hum and any DC offset.
@@ -147,6 +153,12 @@ fn Detector.judge_block(edit self) {
   block_score = if is_speech { loudness(power) } else { 0 }
   @score = (@score * (score_blocks - 1) + block_score) / score_blocks
   if is_speech { @since_speech = 0s } else { @pass_time(block_time) }
+
+  if @activity() is :speaking {
+    @speaking_blocks = min(@speaking_blocks + 1, background_blocks)
+  }
+
+  if is_speech and @speaking_blocks == background_blocks { @is_established = true }
 }
 
 // Catches a hum that has just started, before it becomes the background. Its power may vary from

@@ -86,6 +86,13 @@ test "a speaker who stops is pausing, and then silent" {
   expect finished.activity() == :silent and finished.score == 0
 }
 
+test "speech is established after half a second, until its speaker is silent" {
+  expect not after(silence(100) + talk(450) + silence(each(0, 500))).is_established
+  expect after(talk(600) + silence(each(0, 900))).is_established
+  expect after(talk(250) + silence(500) + talk(250)).is_established
+  expect not after(talk(1000) + silence(1050) + talk(450)).is_established
+}
+
 test "how the stream is divided makes no difference" {
   voice = talk(500)
   var detector = Detector(8000)
