@@ -68,12 +68,13 @@ For any samples and any order of calls:
 - No frame has more than `max_speakers` voices, counting those that are fading.
 - Somebody who is speaking gets a place if one is free, and nobody else is given one. Somebody who is silent is faded out.
 - If no more than `max_speakers` are speaking, none of them is faded out, and one waits for a place only while somebody else is fading out. If that many or more are speaking, everybody else is faded out.
+- Somebody who is speaking or has paused is faded out only if another is speaking and wants a place. To interrupt somebody who is speaking, that speech has to be established.
 - A speaker's gain starts at zero, and goes on from where the last frame left it. A fade that isn't reversed ends within `fade_ms`, by the smallest steps that allow that. Only a mute, a leave or a missed frame cuts a speaker off without one.
 - Every change of speakers has one notice, no notice is false, and those who left come first.
 - Options are accepted exactly when they keep the rules in the table above, and a refusal names one that doesn't. The frame, the allowance, the buffer and the fade are the sizes that were asked for.
 - A refused call changes nothing, and no call panics. Running out of memory still ends the process.
 
-The proofs stop at the speech detector. "Speaking" and "silent" above are its verdicts on a participant's next frame, and nothing proves that they're right.
+The proofs stop at the speech detector. "Speaking", "paused", "silent" and "established" (speaking for half a second) are its verdicts on a participant's next frame, and nothing proves that they're right.
 
 ## What's only tested
 

@@ -95,6 +95,14 @@ pub spec fn Floor.puts_speech_first(
   speaking > @max_speakers or @is_up(speaker) or awaits_fade
 }
 
+// Whether a rival has the right to a holder's seat.
+spec fn Floor.may_displace(self, rival: Bid, holder: Bid) -> Bool {
+  outdoes = rival.is_established and rival.score > 2 * holder.score
+  rival.activity is :speaking
+    and not @is_up(rival.speaker)
+    and (holder.activity is :pausing or outdoes)
+}
+
 pub spec fn count_speaking(bids: [Bid]) -> Int { bids.count(bid => bid.activity is :speaking) }
 
 pub fn Floor.new(max_speakers: u32, frame_size: FrameSize, fade_step: FadeStep) -> Floor {
@@ -123,6 +131,12 @@ pub fn Floor.advance(edit self, bids: [Bid]) {
   claim every bid in bids { is_fair_to(bid.speaker, bid.activity, old self, self) }
   claim every bid in bids {
     @puts_speech_first(bid.speaker, bid.activity, count_speaking(bids))
+  }
+
+  claim every bid in bids {
+    if (old self).is_up(bid.speaker) and bid.activity is not :silent and not @is_up(bid.speaker) {
+      any rival in bids { (old self).may_displace(rival, bid) }
+    }
   }
 
   @finish_frame(bids)
@@ -211,11 +225,27 @@ fn Floor.choose(self, bids: [Bid]) -> List<Bid> {
     bid.activity is :speaking or count_speaking(bids) < @max_speakers
   }
 
+  claim every bid in bids {
+    if @is_up(bid.speaker) and bid.activity is not :silent and not result.has(bid) {
+      any rival in result { @may_displace(rival, bid) }
+    }
+  }
+
   var chosen = bids.filter(bid => is_eligible(bid.activity, @is_held_by(bid.speaker)))
   chosen.sort_by(bid => rank(bid, @is_held_by(bid.speaker)))
   proof speaking_come_first(chosen)
 
   chosen.truncate(@max_speakers)
+
+  // There's a seat for every holder, so if one is left out, somebody who was chosen has none.
+  prove every bid in bids {
+    if @is_up(bid.speaker) and chosen.size == @max_speakers and not has_bid(chosen, bid.speaker) {
+      any rival in chosen { not @has_seat(rival.speaker) }
+    }
+  } by {
+    pigeonhole(chosen + [bid], other => other.speaker, @seats.map(seat => seat.speaker))
+  }
+
   chosen
 }
 

@@ -83,6 +83,16 @@ spec fn Mixer.next_activity(self, id: ParticipantId) -> Activity {
   if @streams.get(id) is some(stream) { stream.next_activity(@plan) } else { :silent }
 }
 
+spec fn Mixer.will_be_established(self, id: ParticipantId) -> Bool {
+  @streams.get(id) is some(stream) and stream.will_be_established(@plan)
+}
+
+spec fn Mixer.may_displace(self, rival: ParticipantId, holder: ParticipantId) -> Bool {
+  @next_activity(rival) is :speaking
+    and not @floor.is_up(rival)
+    and (@next_activity(holder) is :pausing or @will_be_established(rival))
+}
+
 spec fn Mixer.speaking_count(self) -> Int {
   @streams.keys().count(id => @next_activity(id) is :speaking)
 }
@@ -252,6 +262,14 @@ export fn Mixer.pull(edit self, now: Duration) -> Frame? {
     }
   }
 
+  // Nobody's turn is cut short unless another wants the place, and nobody who is speaking is cut
+  // off by a sound that has only just begun.
+  claim every id: ParticipantId {
+    if (old @floor).is_up(id) and (old self).next_activity(id) is not :silent {
+      @floor.is_up(id) or any rival: ParticipantId { (old self).may_displace(rival, id) }
+    }
+  }
+
   // A gain starts at zero and never jumps, and nobody who has a frame is cut off without a fade.
   // `fade_ends_in_time` carries this over a run of frames.
   claim if result is not none { fades_continue(old @floor, @floor) }
@@ -354,6 +372,7 @@ fn Mixer.begin_frame(edit self) {
   claim every id: ParticipantId {
     if @streams.get(id) is some(stream) and stream.is_flowing {
       stream.detector.activity() == (old self).next_activity(id)
+        and stream.detector.is_established == (old self).will_be_established(id)
     }
   }
 
@@ -364,7 +383,9 @@ fn Mixer.bids(self) -> List<Bid> {
   claim every id: ParticipantId { @has_frame(id) == result.any(bid => bid.speaker == id) }
   claim result.all_distinct(bid => bid.speaker)
   claim every bid in result {
-    @streams.get(bid.speaker) is some(stream) and bid.activity == stream.detector.activity()
+    @streams.get(bid.speaker) is some(stream)
+      and bid.activity == stream.detector.activity()
+      and bid.is_established == stream.detector.is_established
   }
 
   claim count_speaking(result) == @streams.keys().count(id => {

@@ -47,10 +47,18 @@ pub spec fn Stream.next_activity(self, plan: Plan) -> Activity {
   @detector.after_hearing(@inbox.contents()[..plan.frame_size]).activity()
 }
 
+pub spec fn Stream.will_be_established(self, plan: Plan) -> Bool {
+  @inbox.contents().size >= plan.frame_size
+    and @detector.after_hearing(@inbox.contents()[..plan.frame_size]).is_established
+}
+
 // Scores the frame that's about to be mixed.
 pub fn Stream.begin_frame(edit self, plan: Plan) {
   claim @is_flowing == (@inbox.contents().size >= plan.frame_size)
   claim if @is_flowing { @detector.activity() == (old self).next_activity(plan) }
+  claim if @is_flowing {
+    @detector.is_established == (old self).will_be_established(plan)
+  }
 
   @is_flowing = @has_frame(plan)
   if @is_flowing {
