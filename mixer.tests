@@ -1,4 +1,4 @@
-import ./signals { hum, silence, talk, typing, uneven_typing }
+import ./signals { hum, silence, talk, tone, typing, uneven_typing }
 import ./speech { Detector }
 
 // A frame is 10 ms, the allowance 40 ms, and a fade 20 ms.
@@ -103,6 +103,12 @@ test "no hum interrupts a speaker, whenever it starts" (
   noise = silence(after_ms) + hum(1000, F64(each(hum_level, 32_000)), F64(pitch))
   frames = mixer.play([talk(after_ms + 1000, F64(each(300, voice_level))), noise])
   expect notices_in(frames) == ["0 took_floor"]
+}
+
+test "a motor that beats against mains hum doesn't keep a quiet speaker from being heard" {
+  var mixer = meeting(2, Options { ..narrowband, max_speakers: 1 })
+  noise = signals.together(tone(3000, 8000.0, 120.0), tone(3000, 5600.0, 116.0))
+  expect notices_in(mixer.play([talk(3000, 300.0), noise])) == ["0 took_floor"]
 }
 
 test "eleven uneven typists get neither the talker's seat nor a free one" {

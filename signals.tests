@@ -20,6 +20,10 @@ pub fn talk(ms: Int, level: F64 = 4000.0, pitch: F64 = 140.0, rate: Int = 8000) 
   })
 }
 
+pub fn tone(ms: Int, level: F64, pitch: F64) -> List<i16> {
+  render(8000, ms, level, time => (tau * pitch * time).sin())
+}
+
 // Mains hum, with the harmonics that make it buzz.
 pub fn hum(ms: Int, level: F64 = 8000.0, pitch: F64 = 50.0) -> List<i16> {
   render(8000, ms, level, time => {
