@@ -31,6 +31,14 @@ pub fn hum(ms: Int, level: F64 = 8000.0, pitch: F64 = 50.0) -> List<i16> {
   })
 }
 
+// A fan, whose noise rings at one pitch, so that its level wanders.
+pub fn rumble(ms: Int, level: F64, pitch: F64, seed: Int) -> List<i16> {
+  var rng = random.new(seed), sound = List.filled(8 * ms, 0.0)
+  noise = List.filled_by(sound.size, _ => rng.float() - 0.5)
+  overlay(edit sound, 0, resonate(noise, pitch, 0.03), level)
+  sound.map(to_sample)
+}
+
 // Keys that each make a burst of noise and a short ring.
 pub fn typing(ms: Int, level: F64 = 20_000.0, keys_per_second: F64 = 10.0) -> List<i16> {
   var rng = random.new(1)

@@ -1,4 +1,6 @@
-import ./signals { breath, clink, hum, silence, talk, together, typing, uneven_typing, vowels }
+import ./signals {
+  breath, clink, hum, rumble, silence, talk, together, tone, typing, uneven_typing, vowels,
+}
 
 fn after(samples: [i16]) -> Detector {
   var detector = Detector(8000)
@@ -49,6 +51,22 @@ test "hum isn't speech, even with typing over it" {
   noise = hum(2000, pitch: each(50.0, 60.0, 100.0, 120.0))
   expect ms_until_speech(noise) is none
   expect ms_until_speech(together(noise, typing(2000))) is none
+}
+
+// Up to twice the mains frequency, which is what motors and transformers hum at.
+type LowPitch = Int where 40 <= it <= 120
+type Level = Int where 0 <= it <= 16_000
+
+test "a low hum isn't speech, however its level wanders" (
+  pitch: LowPitch,
+  level: Level,
+  other_level: Level,
+  seed: u8,
+) {
+  other_pitch = F64(pitch) - each(0.5, 2.0, 4.0, 10.0)
+  beats = together(tone(2000, F64(level), F64(pitch)), tone(2000, F64(other_level), other_pitch))
+  expect ms_until_speech(beats) is none
+  expect ms_until_speech(rumble(2000, F64(level), other_pitch, seed)) is none
 }
 
 test "a cup, breath and a faint murmur aren't speech" {
