@@ -1,11 +1,12 @@
 // Scores how much of a stream is sustained speech.
 //
 // The stream is brought down to 4 kHz and judged every 10 ms, however it's divided into frames. A
-// block is speech if it passes three tests, each of which rules out one kind of noise:
+// block is speech if it passes four tests, each of which rules out one kind of noise:
 // - Unlike hum or a fan, it's changing, and well above the last half second's quietest moment.
 // - It repeats at the pitch of a voice, which clatter and breath don't.
-// - So did the blocks just before it, and the sound has held its level, both from block to block
-//   and from one repeat to the next, unlike a ringing cup or a run of keys.
+// - It began in the range of a vowel, above a rumble or a beating hum.
+// - The blocks just before it passed too, and the sound has held its level, both from block to
+//   block and from one repeat to the next, unlike a ringing cup or a run of keys.
 
 import math
 
@@ -46,6 +47,9 @@ const min_held_power: F32 = 0.8
 
 // The same, from one repeat to the next. Any higher, and real syllables start to be missed.
 const min_repeated_power: F32 = 0.65
+
+// However low a voice is pitched, its vowels are strongest above this, and a motor's hum below it.
+const min_vowel_hz: F32 = 170.0
 
 const background_blocks = 50
 const mains_blocks = 10
@@ -146,7 +150,7 @@ fn Detector.judge_block(edit self) {
     and @powers.any(earlier => power >= earlier * min_power_over_background)
     and not is_steady(@powers)
     and has_pitch(@history)
-    and (was_speech or not is_ringing(@history))
+    and (was_speech or not (is_too_deep(@history) or is_ringing(@history)))
   @voiced_blocks = if is_voiced { min(@voiced_blocks + 1, sustained_blocks) } else { 0 }
 
   is_speech = @voiced_blocks == sustained_blocks
@@ -183,6 +187,16 @@ fn has_pitch(history: [F32; history_size]) -> Bool {
   }
 
   false
+}
+
+// A fan's rumble, or a motor beating against mains hum, swells and fades as syllables do. A sound's
+// frequency shows in how far it moves from one sample to the next, compared with its size.
+fn is_too_deep(history: [F32; history_size]) -> Bool {
+  var movement: F32 = 0.0
+  for at in max_period..history_size { movement += (history[at] - history[at - 1]).powi(2) }
+
+  min_radians = F32(math.tau) * min_vowel_hz / F32(analysis_rate)
+  movement < min_radians.powi(2) * energy(history[max_period..])
 }
 
 // Two or three keys in quick succession have a pitch, and can keep a window's power up for as long

@@ -69,6 +69,10 @@ test "a low hum isn't speech, however its level wanders" (
   expect ms_until_speech(rumble(2000, F64(level), other_pitch, seed)) is none
 }
 
+test "a rumble that strays above its pitch isn't speech" {
+  expect ms_until_speech(rumble(2000, 732.0, 116.0, 8)) is none
+}
+
 test "a cup, breath and a faint murmur aren't speech" {
   expect ms_until_speech(silence(100 + each(0..10)) + clink(500)) is none
   expect ms_until_speech(breath(3000)) is none
