@@ -184,6 +184,13 @@ test "a speaker who finished before a stall doesn't get the floor back by typing
   expect heard_by(mixer.play([typing(500)]), 1) == silence(500)
 }
 
+test "a speaker whose line dropped in mid-word doesn't get the floor back by typing" {
+  var mixer = meeting(2)
+  _ = mixer.play([talk(620)])
+  _ = mixer.pull_all(10s)
+  expect notices_in(mixer.play([typing(1500)])) == []
+}
+
 test "frames keep coming when nobody sends anything" {
   var mixer = meeting(each(0, 2))
   expect mixer.pull_all(1s).size == 100
