@@ -1,4 +1,4 @@
-import ./signals { hum, silence, talk, tone, typing, uneven_typing }
+import ./signals { breath, hum, silence, talk, tone, typing, uneven_typing }
 import ./speech { Detector }
 
 // A frame is 10 ms, the allowance 40 ms, and a fade 20 ms.
@@ -189,6 +189,20 @@ test "a speaker whose line dropped in mid-word doesn't get the floor back by typ
   _ = mixer.play([talk(620)])
   _ = mixer.pull_all(10s)
   expect notices_in(mixer.play([typing(1500)])) == []
+}
+
+test "after a stall that outlasts a turn, only speech earns the floor" (
+  frame_ms: FrameMs,
+  cut: u8,
+  seed: u8,
+) {
+  var mixer = meeting(1, Options { ..narrowband, frame_ms })
+  _ = mixer.play([talk(each(0, 500) + cut)])
+  _ = mixer.pull_all(2s)
+
+  noise = each(silence(360), typing(360), uneven_typing(360, seed), breath(360))
+  expect notices_in(mixer.play([noise])) == []
+  expect notices_in(mixer.play([talk(360)])) == ["0 took_floor"]
 }
 
 test "frames keep coming when nobody sends anything" {
