@@ -21,7 +21,7 @@
 - A hum that starts suddenly is like a vowel for up to half a second, or about 100 ms at a mains pitch. It can take a free or paused place, and keep it as a speaker would.
 - A speaker's audio isn't filtered or leveled, so their own typing is heard while they have the floor.
 - A speaker who is muted, leaves or misses a frame loses the floor in the next frame, with a notice and no fade.
-- A stall counts as a pause in speech.
+- A stall counts as a pause in speech. After a second of it, the floor has to be earned again, even in mid-word.
 - Only somebody who supplied the last frame is waited for. So a newcomer, a muted person and one who has already stalled delay nobody.
 - Only whole frames are mixed. Part of one waits for the rest, and late samples are played late.
 - A stream that has had more than the allowance and a frame to spare for `buffer_ms` skips every other frame until it has caught up, but never while it has the floor.

@@ -111,6 +111,12 @@ test "a motor that beats against mains hum doesn't keep a quiet speaker from bei
   expect notices_in(mixer.play([talk(3000, 300.0), noise])) == ["0 took_floor"]
 }
 
+test "keys that pass for a syllable don't interrupt a quiet speaker" {
+  var mixer = meeting(2, Options { ..narrowband, max_speakers: 1 })
+  frames = mixer.play([talk(369, 300.0), silence(9) + uneven_typing(360, 181)])
+  expect notices_in(frames) == ["0 took_floor"]
+}
+
 test "eleven uneven typists get neither the talker's seat nor a free one" {
   var mixer = meeting(12)
   voice = talk(20_000)
@@ -191,18 +197,23 @@ test "a speaker whose line dropped in mid-word doesn't get the floor back by typ
   expect notices_in(mixer.play([typing(1500)])) == []
 }
 
-test "after a stall that outlasts a turn, only speech earns the floor" (
+fn notices_after_stall(frame_ms: FrameMs, before: List<i16>, after: List<i16>) -> List<Text> {
+  var mixer = meeting(1, Options { ..narrowband, frame_ms })
+  _ = mixer.play([before])
+  _ = mixer.pull_all(2s)
+  notices_in(mixer.play([after]))
+}
+
+test "after a stall that outlasts a turn, earlier speech earns nothing" (
   frame_ms: FrameMs,
   cut: u8,
   seed: u8,
 ) {
-  var mixer = meeting(1, Options { ..narrowband, frame_ms })
-  _ = mixer.play([talk(each(0, 500) + cut)])
-  _ = mixer.pull_all(2s)
-
+  ms = each(0, 500) + Int(cut)
   noise = each(silence(360), typing(360), uneven_typing(360, seed), breath(360))
-  expect notices_in(mixer.play([noise])) == []
-  expect notices_in(mixer.play([talk(360)])) == ["0 took_floor"]
+  expect notices_after_stall(frame_ms, talk(ms), noise)
+    == notices_after_stall(frame_ms, silence(ms), noise)
+  expect notices_after_stall(frame_ms, talk(ms), talk(360)) == ["0 took_floor"]
 }
 
 test "frames keep coming when nobody sends anything" {

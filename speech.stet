@@ -119,9 +119,16 @@ pub fn Detector.after_hearing(self, samples: [i16]) -> Detector {
   detector
 }
 
-// Lets time pass without speech. A stall isn't passed to `hear` as zeros, because a hum would stand
-// out from those when it came back.
-pub fn Detector.pass_time(edit self, time: Duration) {
+// Lets time pass without samples. A stall isn't passed to `hear` as zeros, because a hum would
+// stand out from those when it came back.
+pub fn Detector.stall(edit self, time: Duration) {
+  @pass_time(time)
+
+  // A syllable can go on after a short stall, but not once its turn is over.
+  if @activity() is :silent { @voiced_blocks = 0 }
+}
+
+fn Detector.pass_time(edit self, time: Duration) {
   @since_speech += time
   if @activity() is :silent { (@score, @speaking_blocks, @is_established) = (0, 0, false) }
 }

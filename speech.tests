@@ -85,7 +85,7 @@ test "a hum that starts suddenly is soon ignored" {
 
 test "a hum that comes back after a stall isn't speech" {
   var detector = after(hum(1000, pitch: 100.0))
-  detector.pass_time(2s)
+  detector.stall(2s)
   detector.hear(hum(300, pitch: 100.0))
   expect detector.activity() == :silent
 }

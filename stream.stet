@@ -64,7 +64,7 @@ pub fn Stream.begin_frame(edit self, plan: Plan) {
   if @is_flowing {
     @detector.hear(@inbox.waiting()[..plan.frame_size])
   } else {
-    @detector.pass_time(plan.frame_time)
+    @detector.stall(plan.frame_time)
   }
 }
 
