@@ -7,6 +7,8 @@ fn speaking(speaker: ParticipantId, score: Score) -> Bid {
 
 // Returns the speakers in each frame.
 fn Floor.run(edit self, frames: Size, bids: [Bid]) -> List<List<ParticipantId>> {
+  require Set.of(bids.map(bid => bid.speaker)).size == bids.size
+
   List.filled_by(frames, _ => {
     @advance(bids)
     @speakers()
