@@ -43,7 +43,7 @@ int main() {
 }
 ```
 
-There are also `leave`, `mute` and `unmute`. Any thread may call a `meeting::Mixer`. A bad option or id throws `std::invalid_argument`. The library reads no clock and starts no thread. It allocates, so keep it out of a sound card's callback.
+There are also `leave`, `mute` and `unmute`. Any thread may call a `meeting::Mixer`, but frames aren't numbered, so pull and send them from one thread at a time, or audio and notices can go out in the wrong order. A bad option or id throws `std::invalid_argument`. The library reads no clock and starts no thread. It allocates, so keep it out of a sound card's callback.
 
 | Option | Default | Meaning |
 |-|-|-|
@@ -52,7 +52,9 @@ There are also `leave`, `mute` and `unmute`. Any thread may call a `meeting::Mix
 | `max_speakers` | 3 | How many can be heard at once. At least 1 |
 | `allowance_ms` | 40 | How long a frame waits for late samples |
 | `fade_ms` | 20 | How long a speaker takes to fade in or out |
-| `buffer_ms` | 500 | How much of one person's audio can wait, which has to cover the allowance and two frames. Beyond that, `push` drops the oldest and returns the count |
+| `buffer_ms` | 500 | How much of one person's audio can wait, which has to cover the allowance and two frames. Leave room for the largest packet too, or one person's stall overflows the others. When it's full, `push` drops the oldest and returns the count |
+
+For a lost packet, push the decoder's concealment or nothing. A hum that comes back after zeros sounds like a new syllable.
 
 Fifteen minutes of twelve people all talking takes about 0.8 s of one core. A thousand people take about 8% of a core.
 
@@ -68,7 +70,7 @@ For any samples and any order of calls:
 - No frame has more than `max_speakers` voices, counting those that are fading.
 - Somebody who is speaking gets a place if one is free, and nobody else is given one. Somebody who is silent is faded out.
 - If no more than `max_speakers` are speaking, none of them is faded out, and one waits for a place only while somebody else is fading out. If that many or more are speaking, everybody else is faded out.
-- Somebody who is speaking or has paused is faded out only if another is speaking and wants a place. To interrupt somebody who is speaking, that speech has to be established.
+- Somebody who is speaking or has paused starts to fade out only if another is speaking and wants a place. To interrupt somebody who is speaking, that speech has to be established.
 - A speaker's gain starts at zero, and goes on from where the last frame left it. A fade that isn't reversed ends within `fade_ms`, by the smallest steps that allow that. Only a mute, a leave or a missed frame cuts a speaker off without one.
 - Every change of speakers has one notice, no notice is false, and those who left come first.
 - Options are accepted exactly when they keep the rules in the table above, and a refusal names one that doesn't. The frame, the allowance, the buffer and the fade are the sizes that were asked for.
@@ -78,11 +80,11 @@ The proofs stop at the speech detector. "Speaking", "paused", "silent" and "esta
 
 ## What's only tested
 
-- Telling speech from noise, and so that anybody is heard, and how long a pause may last. The tests use made-up voices, hum, and even and uneven keys, so try it on your own recordings.
-- Who wins when more people want a place than there's room for, among those who are speaking or among those who have paused.
-- That the detector hears each sample once, and starts afresh after a mute or a leave.
+- Telling speech from noise, and so that anybody is heard, and how long a pause may last. The tests use made-up voices, hum that starts, beats or rumbles, and even and uneven keys, so try it on your own recordings.
+- Which of several rivals wins a place, which holder loses it, and that a stronger speaker does get to interrupt.
+- That the detector hears each sample once, starts afresh after a mute or a leave, and forgets a syllable after a long stall.
 - The C++ wrapper and its lock. Its tests also check the rules on echo, muting, sizes, delay and notices on the built library, in random meetings.
 
-Keys that ring for long can still pass for speech, and then hold a free place for a second. In 100 minutes of made-up uneven typing, that never happened when a ring fell by 1/e in 10 ms, and happened about 11 times when it took 20 ms. A room's echo makes it likelier.
+Keys that ring for long can still pass for speech, and then hold a free place for a second. In made-up uneven typing, that's rare when a ring falls by 1/e in 10 ms, and happens about once in ten minutes at 20 ms and once a minute at 30 ms. At 50 ms, a typist holds a place a third of the time, and can interrupt a faint speaker. A room's echo makes it likelier. A hum that keeps cutting out, or that beats or rumbles at about 150 Hz or more, can also hold a place and interrupt a quiet speaker.
 
-The plain C functions check at run time that a time is within 2^60 microseconds of zero, and end the process if it isn't. A `steady_clock` time always is.
+The plain C functions check at run time that a time is within 2^60 microseconds of zero, and end the process if it isn't. The meeting's time stops at that limit too, so there `pull` never runs out of frames. A `steady_clock` time is always well inside it.

@@ -137,7 +137,7 @@ export fn Mixer.new(options: Options, now: Duration) -> Mixer fails BadOption {
       and result.due == now + result.plan.frame_time
   }
 
-  // Holding a frame for one participant leaves room for the others to keep sending theirs.
+  // Holding a frame for one participant leaves room for the others to send a frame at a time.
   claim if succeeds {
     result.plan.buffer_size >= result.plan.allowance_size + 2 * result.plan.frame_size
   }

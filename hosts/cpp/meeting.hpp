@@ -91,6 +91,7 @@ class Mixer {
     return Time(std::chrono::microseconds(mixer_Mixer_ready_at(&mixer_)));
   }
 
+  // Frames aren't numbered, so pull and send them from one thread at a time to keep them in order.
   [[nodiscard]] std::optional<Frame> pull(Time now) {
     std::lock_guard lock(mutex_);
     auto result = mixer_Mixer_pull(&mixer_, micros(now));
