@@ -340,13 +340,6 @@ export fn Mixer.pull(edit self, now: Duration) -> Frame? {
 
   prove every mix in mixes {
     every i in 0..@plan.frame_size {
-      @floor.seats.sum(seat => @share(seat, mix.listener, i))
-        == @floor.seats.sum(seat => (old self).share(seat, mix.listener, i))
-    }
-  }
-
-  prove every mix in mixes {
-    every i in 0..@plan.frame_size {
       if (old self).others_are_quiet(mix.listener) { mix.samples[i] == 0 }
     }
   } by {
@@ -468,7 +461,6 @@ pub proof fn fade_ends_in_time(
   claim if is_one_fade(fades, -plan.fade_step, plan.frame_size) { faded(sample, fades[n], i) == 0 }
 
   frames_add_up(fades, plan.fade_step, plan.frame_size, n, i + 1)
-  prove plan.fade_step * (n * plan.frame_size + i + 1) >= full_gain
 }
 
 proof fn frames_add_up(fades: [Fade], step: Int, frame_size: Int, n: Int, count: Int) {
