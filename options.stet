@@ -23,11 +23,18 @@ pub data Options {
   // How much of one participant's audio can wait to be mixed. It has to cover the allowance and two
   // frames, and should have room for the largest burst on top of that.
   buffer_ms: u32 = 500,
+
+  // How far back a turn is heard from, up to 300 ms, rounded down to whole frames. Anything but 0
+  // also has a speaker who is behind catch up in their pauses.
+  lead_in_ms: u32 = 0,
+
+  // A frame is part of a pause if no sample is beyond plus or minus this. It's at most 32,767.
+  quiet_level: u32 = 128,
 }
 
 export fn default_options() -> Options { Options {} }
 
-pub type BadOption = sample_rate | frame_ms | max_speakers | buffer_ms
+pub type BadOption = sample_rate | frame_ms | max_speakers | buffer_ms | lead_in_ms | quiet_level
 
 export fn BadOption.message(self) -> Text {
   match self {
@@ -35,6 +42,8 @@ export fn BadOption.message(self) -> Text {
     :frame_ms => "frame_ms has to be from 1 to 120, and a whole number of samples"
     :max_speakers => "max_speakers has to be at least 1"
     :buffer_ms => "buffer_ms has to cover allowance_ms and two frames"
+    :lead_in_ms => "lead_in_ms has to be from 0 to 300"
+    :quiet_level => "quiet_level has to be from 0 to 32767"
   }
 }
 
@@ -45,11 +54,15 @@ pub spec fn Options.has_bad(self, option: BadOption) -> Bool {
     :frame_ms => not (1 <= @frame_ms <= 120) or Int(@sample_rate) * @frame_ms % 1000 != 0
     :max_speakers => @max_speakers < 1
     :buffer_ms => @buffer_ms < @allowance_ms + 2 * Int(@frame_ms)
+    :lead_in_ms => @lead_in_ms > 300
+    :quiet_level => @quiet_level > 32_767
   }
 }
 
 // How many whole samples fit in a time.
 pub spec fn Options.samples_in(self, ms: Int) -> Int { @sample_rate * ms / 1000 }
+
+pub type QuietLevel = Int where 0 <= it <= 32_767
 
 // Options that have been checked. Sizes are in samples.
 pub data Plan {
@@ -62,6 +75,9 @@ pub data Plan {
   fade_step: FadeStep,
   buffer_size: Size,
   buffer_time: Duration,
+  lead_in_size: Size,
+  skips_pauses: Bool,
+  quiet_level: QuietLevel,
 } where allowance >= 0s
 
 // Whether a plan is the one that the options ask for.
@@ -77,6 +93,10 @@ pub spec fn Plan.follows(self, options: Options) -> Bool {
     and @allowance_size == options.samples_in(options.allowance_ms)
     and @buffer_size == options.samples_in(options.buffer_ms)
     and @buffer_time == 1ms * options.buffer_ms
+    and options.frame_ms > 0
+    and @lead_in_size == @frame_size * (options.lead_in_ms / options.frame_ms)
+    and @skips_pauses == (options.lead_in_ms != 0)
+    and @quiet_level == options.quiet_level
 }
 
 pub fn Plan.new(options: Options) -> Plan fails BadOption {
@@ -87,6 +107,9 @@ pub fn Plan.new(options: Options) -> Plan fails BadOption {
 
   // With less, waiting for one participant would overflow the others' buffers.
   if options.buffer_ms < options.allowance_ms + 2 * Int(options.frame_ms) { fail :buffer_ms }
+
+  if options.lead_in_ms > 300 { fail :lead_in_ms }
+  quiet_level = QuietLevel.of(options.quiet_level) else fail :quiet_level
 
   fade_size = sample_rate * options.fade_ms / 1000
   Plan {
@@ -99,5 +122,8 @@ pub fn Plan.new(options: Options) -> Plan fails BadOption {
     fade_step: if fade_size == 0 { full_gain } else { full_gain.ceil_div(fade_size) },
     buffer_size: sample_rate * options.buffer_ms / 1000,
     buffer_time: Duration.from_ms(options.buffer_ms),
+    lead_in_size: frame_size * (options.lead_in_ms / options.frame_ms),
+    skips_pauses: options.lead_in_ms > 0,
+    quiet_level,
   }
 }

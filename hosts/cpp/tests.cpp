@@ -46,6 +46,12 @@ std::vector<std::int16_t> one_second_of_talk(int rate) {
 void test_mistakes_throw() {
   CHECK(refusal([] { Mixer({}, start); }) == "sample_rate has to be from 8000 to 192000");
 
+  Options too_early = default_options(), too_loud = default_options();
+  too_early.lead_in_ms = 301;
+  too_loud.quiet_level = 32768;
+  CHECK(refusal([&] { Mixer(too_early, start); }) == "lead_in_ms has to be from 0 to 300");
+  CHECK(refusal([&] { Mixer(too_loud, start); }) == "quiet_level has to be from 0 to 32767");
+
   Mixer mixer(default_options(), start);
   mixer.join(1);
   CHECK(refusal([&] { mixer.join(1); }) == "participant 1 has already joined");
@@ -194,7 +200,8 @@ class RandomMeeting {
 
   std::mt19937 random_;
   Options options_{.sample_rate = 48000, .frame_ms = 1 + below(40), .max_speakers = 1 + below(4),
-                   .allowance_ms = 20 * below(5), .fade_ms = 25 * below(4), .buffer_ms = 400};
+                   .allowance_ms = 20 * below(5), .fade_ms = 25 * below(4), .buffer_ms = 400,
+                   .lead_in_ms = 0, .quiet_level = 128};
   Mixer mixer_{options_, start};
   std::array<Person, muted_lane> people_;
   std::set<Id> floor_;
@@ -242,5 +249,6 @@ int main() {
   test_load(12, 15 * 60, default_options());
   test_load(1000, 5, default_options());
   test_load(100, 5, {.sample_rate = 192000, .frame_ms = 120, .max_speakers = 100,
-                     .allowance_ms = 1000, .fade_ms = UINT32_MAX, .buffer_ms = UINT32_MAX});
+                     .allowance_ms = 1000, .fade_ms = UINT32_MAX, .buffer_ms = UINT32_MAX,
+                     .lead_in_ms = 0, .quiet_level = 128});
 }
