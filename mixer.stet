@@ -172,7 +172,7 @@ export fn Mixer.leave(edit self, id: ParticipantId) fails RosterError {
   @floor.remove(id)
 }
 
-// Silences a participant from the next frame that's pulled, with no fade. Their waiting samples are
+// Silences a participant from the next frame that's pulled, with no fade. Their unheard samples are
 // thrown away, as are those that they push until they're unmuted. They still get a mix.
 export fn Mixer.mute(edit self, id: ParticipantId) fails RosterError {
   claim succeeds == @streams.has(id)
@@ -407,7 +407,7 @@ fn Mixer.mixes(self) -> List<Mix> {
   }
 
   voices = @floor.seats.map(seat => {
-    input = @streams[seat.speaker].frame(@plan)
+    input = @streams[seat.speaker].frame_to_play(@plan)
     Voice { speaker: seat.speaker, samples: seat.fade.apply(input, @plan.frame_size) }
   })
 

@@ -1,6 +1,7 @@
 // Cuts one participant's input into frames.
 
 import ./inbox { Inbox }
+import ./lead_in { LeadIn }
 import ./options { Plan }
 import ./speech { Activity, Detector }
 
@@ -15,6 +16,12 @@ pub type Stream {
 
   // How long more samples have been waiting than the allowance explains.
   pub readonly time_behind: Duration = 0s,
+
+  // Whether the stream was heard in the last frame.
+  pub readonly has_floor: Bool = false,
+
+  // With the floor, this is played before the inbox. Without it, it's where a turn would start.
+  pub readonly lead_in: LeadIn = LeadIn(),
 }
   claim if @is_muted { @inbox.waiting().is_empty() and not @is_flowing }
 
@@ -22,7 +29,15 @@ pub fn Stream.new(plan: Plan) -> Stream { Stream { detector: Detector(plan.sampl
 
 // Returns how many samples were dropped to make room.
 pub fn Stream.push(edit self, samples: [i16], plan: Plan) -> Int {
-  if @is_muted { 0 } else { @inbox.add(samples, plan.buffer_size) }
+  if @is_muted { return 0 }
+  dropped = @inbox.add(samples, plan.buffer_size)
+  if dropped > 0 { @mark_gap() }
+  dropped
+}
+
+fn Stream.mark_gap(edit self) {
+  @lead_in.mark_gap()
+  if not @has_floor { @lead_in.forget_before_gap() }
 }
 
 // Forgets all that the stream has been given, so that none of it can be played after an unmute.
@@ -32,10 +47,13 @@ pub fn Stream.unmute(edit self) { @is_muted = false }
 
 pub fn Stream.has_frame(self, plan: Plan) -> Bool { @inbox.waiting().size >= plan.frame_size }
 
-pub fn Stream.frame(self, plan: Plan) -> [i16] {
+fn Stream.has_lead_in(self, plan: Plan) -> Bool { @lead_in.samples().size >= plan.frame_size }
+
+pub fn Stream.frame_to_play(self, plan: Plan) -> [i16] {
   require @has_frame(plan)
 
-  @inbox.waiting()[..plan.frame_size]
+  source = if @has_lead_in(plan) { @lead_in.samples() } else { @inbox.waiting() }
+  source[..plan.frame_size]
 }
 
 // Only a flowing stream is waited for, so a long stall holds the meeting up just once.
@@ -52,7 +70,7 @@ pub spec fn Stream.will_be_established(self, plan: Plan) -> Bool {
     and @detector.after_hearing(@inbox.contents()[..plan.frame_size]).is_established
 }
 
-// Scores the frame that's about to be mixed.
+// Scores the frame that's going by. A speaker with a lead-in plays it later.
 pub fn Stream.begin_frame(edit self, plan: Plan) {
   claim @is_flowing == (@inbox.contents().size >= plan.frame_size)
   claim if @is_flowing { @detector.activity() == (old self).next_activity(plan) }
@@ -65,6 +83,7 @@ pub fn Stream.begin_frame(edit self, plan: Plan) {
     @detector.hear(@inbox.waiting()[..plan.frame_size])
   } else {
     @detector.stall(plan.frame_time)
+    @mark_gap()
   }
 }
 
@@ -89,7 +108,7 @@ pub fn Stream.end_frame(edit self, plan: Plan, has_floor: Bool) {
   claim is_tail(@inbox.contents(), (old @inbox).contents())
   claim has_moved_on(old self, self, plan, has_floor)
 
-  if @has_frame(plan) { @inbox.remove(plan.frame_size) }
+  if has_floor { @end_played_frame(plan) } else { @end_unheard_frame(plan) }
 
   // The burst after a stall, or a fast clock, would leave a stream late for good. So it skips every
   // other frame while nobody can hear it. A large packet isn't mistaken for that, since it drains
@@ -98,6 +117,31 @@ pub fn Stream.end_frame(edit self, plan: Plan, has_floor: Bool) {
   @time_behind = if is_behind { @time_behind + plan.frame_time } else { 0s }
   if is_behind and @time_behind >= plan.buffer_time and not has_floor {
     @detector.hear(@inbox.waiting()[..plan.frame_size])
+    @move_to_lead_in(plan)
+  }
+}
+
+fn Stream.end_played_frame(edit self, plan: Plan) {
+  require @has_frame(plan)
+
+  @has_floor = true
+  if @has_lead_in(plan) {
+    @lead_in.remove(plan.frame_size)
+    @move_to_lead_in(plan)
+  } else {
     @inbox.remove(plan.frame_size)
   }
+}
+
+fn Stream.end_unheard_frame(edit self, plan: Plan) {
+  @lead_in.forget_before_gap()
+  @has_floor = false
+  if @has_frame(plan) { @move_to_lead_in(plan) }
+}
+
+fn Stream.move_to_lead_in(edit self, plan: Plan) {
+  require @has_frame(plan)
+
+  @lead_in.add(@inbox.waiting()[..plan.frame_size], plan.lead_in_size)
+  @inbox.remove(plan.frame_size)
 }

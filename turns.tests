@@ -1,0 +1,182 @@
+// Tests which of a speaker's frames a listener hears, and when. A speaks, and B listens.
+
+import random
+import ./mixer { Mixer }
+import ./options { Options }
+import ./signals { hum, silence, talk, together }
+
+const a: u64 = 0
+const b: u64 = 1
+const c: u64 = 2
+const frame_size = 80
+const usual = Options { sample_rate: 8000, lead_in_ms: 200 }
+
+// A meeting, with A's whole input and a record of the frames so far. They're numbered from 0.
+type Call {
+  mixer: Mixer,
+  input: List<i16>,
+  pushed: Int = 0,
+  pulled: Int = 0,
+  heard_by_a: List<i16> = [],
+  heard: List<i16> = [],
+  took_floor: List<Int> = [],
+  left_floor: List<Int> = [],
+}
+
+fn Call.new(take input: List<i16>, options: Options = usual) -> Call {
+  var meeting = Mixer(options, 0s)
+  for id in [a, b, c] { meeting.join(id) }
+  Call { mixer: meeting, input }
+}
+
+// Pushes A's frames before `end` all at once, and returns how many samples were dropped.
+fn Call.push_until(edit self, end: Int) -> Int {
+  start = replace(edit @pushed, end)
+  @mixer.push(a, frames(@input, start, end))
+}
+
+// Pulls the frames before `end`, while A pushes nothing.
+fn Call.pull_until(edit self, end: Int) {
+  while @pulled < end {
+    frame = @mixer.pull(@mixer.ready_at()) else panic("a frame is ready at the time that was given")
+    @heard_by_a += frame.mixes[0].samples
+    @heard += frame.mixes[1].samples
+    for notice in frame.notices.filter(notice => notice.speaker == a) {
+      match notice.change {
+        :took_floor => @took_floor.push(@pulled)
+        :left_floor => @left_floor.push(@pulled)
+      }
+    }
+
+    @pulled += 1
+  }
+}
+
+// Pulls the frames before `end`, while A supplies each on time, or some frames ahead.
+fn Call.play_until(edit self, end: Int, ahead: Int = 0) {
+  while @pulled < end {
+    expect @push_until(@pulled + 1 + ahead) == 0
+    @pull_until(@pulled + 1)
+  }
+}
+
+fn frames(sound: [i16], start: Int, end: Int) -> [i16] {
+  sound[start * frame_size..end * frame_size]
+}
+
+// A sound that rises over its first two frames.
+fn faded_in(sound: [i16]) -> List<i16> {
+  full = 1 << 30
+  List.filled_by(sound.size, i => i16(sound[i] * min((i + 1) * full.ceil_div(160), full) / full))
+}
+
+// No two frames of this are alike, so a test can tell which were played.
+fn hiss(ms: Int, level: Int) -> List<i16> {
+  var rng = random.new(3)
+  List.filled_by(8 * ms, _ => i16(rng.below(2 * level + 1) - level))
+}
+
+fn quiet(ms: Int) -> List<i16> { hiss(ms, 128) }
+
+// None of this is quiet. The talk begins in frame 40, and ends in frame 340.
+fn talk_over_hum() -> List<i16> {
+  together(silence(400) + talk(3000) + silence(1600), together(hum(5000, 500.0), hiss(5000, 20)))
+}
+
+test "a turn is heard from its lead-in to its fade-out, and the floor comes no later" {
+  (lead_in_ms, buffer_ms, late) = each((200, 500, 20), (209, 500, 20), (300, 60, 30), (5, 500, 0))
+  options = Options { ..usual, lead_in_ms: u32(lead_in_ms), buffer_ms: u32(buffer_ms) }
+  var call = Call(talk_over_hum(), options)
+  var plain = Call(talk_over_hum(), Options { ..options, lead_in_ms: 0 })
+  call.play_until(500)
+  plain.play_until(500)
+  expect call.took_floor == plain.took_floor and call.left_floor == plain.left_floor
+
+  ([start], [end]) = (call.took_floor, call.left_floor) else panic("A has one turn")
+  expect frames(call.heard, 0, end - 2)
+    == silence(10 * start) + faded_in(frames(call.input, start - late, end - 2 - late))
+
+  for i, sample in frames(call.input, end - 2 - late, end - late) {
+    expect (frames(call.heard, end - 2, end)[i] - Int(sample) * (159 - i) / 160).abs() <= 1
+  }
+
+  expect frames(call.heard, end, 500) == silence(10 * (500 - end))
+  expect call.heard_by_a == silence(5000)
+}
+
+test "a one-word answer is heard whole, hiss and all" {
+  six = hiss(70, 600) + talk(170)
+  var call = Call(silence(1000) + six + silence(760))
+  call.play_until(200)
+  expect call.heard.filter(sample => sample != 0) == six.filter(sample => sample != 0)
+}
+
+test "a lead-in doesn't move another speaker's samples" {
+  other_voice = talk(2000, pitch: 200.0)
+  var call = Call(talk_over_hum()), without_a = Call(silence(2000))
+  for number in 0..200 {
+    _ = call.mixer.push(c, frames(other_voice, number, number + 1))
+    _ = without_a.mixer.push(c, frames(other_voice, number, number + 1))
+    call.play_until(number + 1)
+    without_a.play_until(number + 1)
+  }
+
+  var without_c = Call(talk_over_hum())
+  without_c.play_until(200)
+  expect call.heard_by_a == without_a.heard and call.heard_by_a != silence(2000)
+  expect call.heard == together(without_a.heard, without_c.heard)
+}
+
+test "a lead-in doesn't reach back across a mute, which throws away what's unheard" {
+  var call = Call(hum(1010, 500.0) + talk(1990))
+  for end in [100, 150] {
+    call.play_until(end)
+    call.mixer.mute(a)
+    call.mixer.unmute(a)
+  }
+
+  call.play_until(300)
+  [first, second] = call.took_floor else panic("A has two turns")
+  expect first < 120 and second < 170 and call.left_floor == [150]
+  expect call.heard
+    == silence(10 * first)
+      + faded_in(frames(call.input, 100, 250 - first))
+      + silence(10 * (second - 150))
+      + faded_in(frames(call.input, 150, 450 - second))
+}
+
+test "a lead-in doesn't reach back across a missed frame" {
+  var call = Call(talk_over_hum())
+  call.play_until(40)
+  call.pull_until(41)
+  call.play_until(80)
+  start = call.took_floor[0]
+  expect frames(call.heard, start, start + 20) == faded_in(frames(call.input, 40, 60))
+}
+
+test "a lead-in doesn't reach back across an overflow" {
+  var call = Call(talk_over_hum(), Options { ..usual, buffer_ms: 60 })
+  call.play_until(38)
+  expect call.push_until(45) == frame_size
+  call.play_until(80, ahead: 6)
+  start = call.took_floor[0]
+  expect frames(call.heard, start, start + 20) == faded_in(frames(call.input, 39, 59))
+}
+
+test "an overflow during a turn drops none of the lead-in" {
+  var call = Call(talk_over_hum(), Options { ..usual, buffer_ms: 60 })
+  call.play_until(100)
+  expect call.push_until(107) == frame_size
+  call.play_until(130, ahead: 6)
+  expect frames(call.heard, 100, 130) == frames(call.input, 80, 100) + frames(call.input, 101, 111)
+}
+
+test "a lead-in has the frames that were passed over to catch up before the turn" {
+  var call = Call(hum(300, 500.0) + talk_over_hum())
+  call.play_until(100, ahead: 40)
+
+  // From frame 49, two of A's frames go by in each.
+  start = call.took_floor[0]
+  first = 2 * start - 49 - 20
+  expect frames(call.heard, start, start + 30) == faded_in(frames(call.input, first, first + 30))
+}
