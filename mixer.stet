@@ -386,7 +386,7 @@ fn Mixer.bids(self) -> List<Bid> {
   })
 
   @streams.filter_map((speaker, stream) => {
-    if not stream.has_frame(@plan) { return none }
+    if not stream.can_play(@plan) { return none }
     Bid {
       speaker,
       activity: stream.detector.activity(),

@@ -49,8 +49,10 @@ pub fn Stream.has_frame(self, plan: Plan) -> Bool { @inbox.waiting().size >= pla
 
 fn Stream.has_lead_in(self, plan: Plan) -> Bool { @lead_in.samples().size >= plan.frame_size }
 
+pub fn Stream.can_play(self, plan: Plan) -> Bool { @has_lead_in(plan) or @has_frame(plan) }
+
 pub fn Stream.frame_to_play(self, plan: Plan) -> [i16] {
-  require @has_frame(plan)
+  require @can_play(plan)
 
   source = if @has_lead_in(plan) { @lead_in.samples() } else { @inbox.waiting() }
   source[..plan.frame_size]
@@ -122,12 +124,12 @@ pub fn Stream.end_frame(edit self, plan: Plan, has_floor: Bool) {
 }
 
 fn Stream.end_played_frame(edit self, plan: Plan) {
-  require @has_frame(plan)
+  require @can_play(plan)
 
   @has_floor = true
   if @has_lead_in(plan) {
     @lead_in.remove(plan.frame_size)
-    @move_to_lead_in(plan)
+    if @has_frame(plan) { @move_to_lead_in(plan) }
   } else {
     @inbox.remove(plan.frame_size)
   }

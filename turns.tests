@@ -180,3 +180,43 @@ test "a lead-in has the frames that were passed over to catch up before the turn
   first = 2 * start - 49 - 20
   expect frames(call.heard, start, start + 30) == faded_in(frames(call.input, first, first + 30))
 }
+
+test "a speaker who stalls is heard until their lead-in runs out, and holds just one frame" {
+  var call = Call(talk_over_hum())
+  call.play_until(301)
+  for number in 301..330 {
+    expect call.mixer.ready_at() - 10ms * (number + 1) == if number == 301 { 40ms } else { 0s }
+    call.pull_until(number + 1)
+  }
+
+  expect frames(call.heard, 301, 330) == frames(call.input, 281, 301) + silence(90)
+  expect call.took_floor.size == 1 and call.left_floor == [321]
+}
+
+test "a stall that the lead-in covers can't be heard" {
+  var call = Call(talk_over_hum()), steady = Call(talk_over_hum())
+  call.play_until(301)
+  call.pull_until(each(311, 321))
+  call.play_until(400)
+  steady.play_until(400)
+  expect call.heard == steady.heard
+  expect call.took_floor == steady.took_floor and call.left_floor == []
+}
+
+test "a stall that the lead-in covers still counts as a pause" {
+  var call = Call(talk_over_hum()), steady = Call(talk_over_hum())
+  steady.play_until(500)
+  call.play_until(steady.left_floor[0] - 10)
+  call.pull_until(500)
+  expect call.heard == steady.heard and call.left_floor == steady.left_floor
+}
+
+test "a lead-in doesn't reach back across a frame that was missed in the turn before" {
+  var call = Call(together(silence(400) + talk(1000) + silence(1000) + talk(600), hum(3000, 500.0)))
+  call.play_until(238)
+  call.pull_until(239)
+  call.play_until(300)
+  start = call.took_floor[1]
+  expect 239 < call.left_floor[0] and start < 258
+  expect frames(call.heard, start, start + 20) == faded_in(frames(call.input, 238, 258))
+}
