@@ -322,6 +322,15 @@ test "the frames that a stream skips are still listened to for speech" {
   expect mixer.streams[0].detector == Detector(8000).after_hearing(keys[..8 * 1360])
 }
 
+test "the pauses that a speaker skips are listened to once" {
+  var mixer = meeting(1, Options { ..narrowband, lead_in_ms: 200 })
+  voice = talk(700) + hum(500, 100.0) + talk(300)
+  _ = mixer.push(0, voice[..3200])
+  _ = mixer.play([voice[3200..].list()])
+  expect mixer.backlog_ms(0) == 40
+  expect mixer.streams[0].detector == Detector(8000).after_hearing(voice[..8 * 1460])
+}
+
 test "a speaker who is behind loses nothing" {
   var mixer = meeting(2)
   voice = talk(1400)

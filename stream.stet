@@ -5,6 +5,9 @@ import ./lead_in { LeadIn }
 import ./options { Plan }
 import ./speech { Activity, Detector }
 
+// This much of every pause is played, so that words don't run together.
+const shortest_pause = 60ms
+
 pub type Stream {
   pub readonly is_muted: Bool = false,
 
@@ -22,6 +25,9 @@ pub type Stream {
 
   // With the floor, this is played before the inbox. Without it, it's where a turn would start.
   pub readonly lead_in: LeadIn = LeadIn(),
+
+  // How long the turn has been playing only quiet frames.
+  pub readonly quiet_time: Duration = 0s,
 }
   claim if @is_muted { @inbox.waiting().is_empty() and not @is_flowing }
 
@@ -113,20 +119,31 @@ pub fn Stream.end_frame(edit self, plan: Plan, has_floor: Bool) {
   if has_floor { @end_played_frame(plan) } else { @end_unheard_frame(plan) }
 
   // The burst after a stall, or a fast clock, would leave a stream late for good. So it skips every
-  // other frame while nobody can hear it. A large packet isn't mistaken for that, since it drains
-  // within the buffer's time.
-  is_behind = @inbox.waiting().size >= plan.allowance_size + plan.frame_size
-  @time_behind = if is_behind { @time_behind + plan.frame_time } else { 0s }
-  if is_behind and @time_behind >= plan.buffer_time and not has_floor {
+  // other frame while nobody can hear it, and only its pauses while they can.
+  @time_behind = if @has_frame_to_spare(plan) { @time_behind + plan.frame_time } else { 0s }
+  if has_floor {
+    if @quiet_time >= shortest_pause { @skip_pause(plan) }
+  } else if @is_behind(plan) {
     @detector.hear(@inbox.waiting()[..plan.frame_size])
     @move_to_lead_in(plan)
   }
+}
+
+fn Stream.has_frame_to_spare(self, plan: Plan) -> Bool {
+  @inbox.waiting().size >= plan.allowance_size + plan.frame_size
+}
+
+// A large packet isn't mistaken for being behind, since it drains within the buffer's time.
+fn Stream.is_behind(self, plan: Plan) -> Bool {
+  @has_frame_to_spare(plan) and @time_behind >= plan.buffer_time
 }
 
 fn Stream.end_played_frame(edit self, plan: Plan) {
   require @can_play(plan)
 
   @has_floor = true
+  is_pause = plan.skips_pauses and starts_quiet(@frame_to_play(plan), plan)
+  @quiet_time = if is_pause { @quiet_time + plan.frame_time } else { 0s }
   if @has_lead_in(plan) {
     @lead_in.remove(plan.frame_size)
     if @has_frame(plan) { @move_to_lead_in(plan) }
@@ -137,7 +154,7 @@ fn Stream.end_played_frame(edit self, plan: Plan) {
 
 fn Stream.end_unheard_frame(edit self, plan: Plan) {
   @lead_in.forget_before_gap()
-  @has_floor = false
+  (@has_floor, @quiet_time) = (false, 0s)
   if @has_frame(plan) { @move_to_lead_in(plan) }
 }
 
@@ -146,4 +163,21 @@ fn Stream.move_to_lead_in(edit self, plan: Plan) {
 
   @lead_in.add(@inbox.waiting()[..plan.frame_size], plan.lead_in_size)
   @inbox.remove(plan.frame_size)
+}
+
+// Skips quiet frames for as long as the stream is late, making up its lead-in first.
+fn Stream.skip_pause(edit self, plan: Plan) {
+  while starts_quiet(@lead_in.samples(), plan) { @lead_in.remove(plan.frame_size) }
+  if @has_lead_in(plan) { return }
+
+  while @is_behind(plan) and starts_quiet(@inbox.waiting(), plan) {
+    @detector.hear(@inbox.waiting()[..plan.frame_size])
+    @inbox.remove(plan.frame_size)
+  }
+}
+
+// Whether these samples begin with a whole frame that's quiet.
+fn starts_quiet(samples: [i16], plan: Plan) -> Bool {
+  samples.size >= plan.frame_size
+    and samples[..plan.frame_size].all(sample => Int(sample).abs() <= plan.quiet_level)
 }

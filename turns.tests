@@ -220,3 +220,95 @@ test "a lead-in doesn't reach back across a frame that was missed in the turn be
   expect 239 < call.left_floor[0] and start < 258
   expect frames(call.heard, start, start + 20) == faded_in(frames(call.input, 238, 258))
 }
+
+// The frames of A's input in these ranges, which include both their ends.
+fn Call.spans(self, ranges: [(Int, Int)]) -> List<i16> {
+  ranges.flat_map(((first, last)) => copy frames(@input, first, last + 1))
+}
+
+// A hiss and then talk, with no quiet frame. After quiet, it takes the floor 12 frames in.
+fn words(ms: Int) -> List<i16> { hiss(80, 600) + talk(ms - 80) }
+
+test "a speaker makes up their lead-in in the pauses, and 60 ms of each is played" {
+  var call =
+    Call(quiet(1000) + words(500) + quiet(150) + words(350) + quiet(250) + words(250) + quiet(500))
+
+  call.play_until(300)
+  expect call.took_floor == [112]
+  expect frames(call.heard, 112, 300)
+    == faded_in(call.spans([(92, 97), (100, 155), (165, 205), (215, 299)]))
+}
+
+test "the part of a pause that's played is rounded up to whole frames" {
+  (frame_ms, played_ms) = each((1, 60), (25, 75), (100, 100))
+  var call =
+    Call(silence(1000) + words(500), Options { ..usual, frame_ms: u32(frame_ms), lead_in_ms: 300 })
+  for input in call.input.list().chunks(8 * frame_ms) {
+    _ = call.mixer.push(a, input)
+    call.pull_until(call.pulled + 1)
+  }
+
+  turn = call.heard[8 * frame_ms * call.took_floor[0]..]
+  expect turn[..8 * (played_ms + 200)] == silence(played_ms) + words(200)
+}
+
+test "one sample beyond quiet_level keeps a frame from being skipped" {
+  (level, peak, is_quiet) = each(
+    (128, 128, true),
+    (128, -128, true),
+    (128, 129, false),
+    (128, -129, false),
+    (0, 0, true),
+    (0, 1, false),
+  )
+
+  var input = talk_over_hum()[..8000] + silence(100) + talk(900)
+  input[110 * frame_size - 1] = i16(peak)
+  var call = Call(input, Options { ..usual, quiet_level: u32(level) })
+  call.play_until(150)
+  next = if is_quiet { 110 } else { 109 }
+  expect frames(call.heard, 120, 130) == call.spans([(100, 105), (next, next + 3)])
+}
+
+test "a lead-in stops short of what was played in a fade-out" {
+  var call = Call(quiet(1000) + words(990) + quiet(970) + words(1040))
+  call.play_until(400)
+  expect call.took_floor == [112, 308] and call.left_floor == [301]
+  expect frames(call.heard, 290, 299) == frames(call.input, 290, 299)
+  expect frames(call.heard, 308, 400) == faded_in(frames(call.input, 301, 393))
+}
+
+test "after a long stall, a speaker catches up in the pauses until the allowance is left" {
+  var input = quiet(1000) + words(1000) + quiet(300) + words(1700)
+  for _ in 0..5 { input += quiet(200) + words(800) }
+
+  (lead_in_ms, quiet_level) = each((200, 128), (5, 128), (0, 128), (0, 32_767))
+  var call =
+    Call(input, Options { ..usual, lead_in_ms: u32(lead_in_ms), quiet_level: u32(quiet_level) })
+  call.play_until(301)
+  call.pull_until(341)
+  call.play_until(900)
+
+  expect call.took_floor == [112, 341] and call.left_floor == [301]
+  caught_up = call.spans([(301, 405), (420, 505), (520, 605), (614, 895)])
+  played = if lead_in_ms == 0 { call.spans([(301, 859)]) } else { caught_up }
+  expect frames(call.heard, 341, 900) == faded_in(played)
+}
+
+test "a speaker with large packets makes up their lead-in, and skips no more" {
+  var input = hum(480, 500.0)
+  for _ in 0..21 { input += talk(300) + quiet(200) }
+
+  var call = Call(input)
+  for end in 12..=1056 by 12 {
+    expect call.push_until(end) == 0
+    for number in end - 12..end {
+      expect call.mixer.ready_at() == 10ms * (number + 1)
+      call.pull_until(number + 1)
+    }
+  }
+
+  [start] = call.took_floor else panic("A has one turn")
+  expect frames(call.heard, start, 1056)
+    == faded_in(call.spans([(start - 20, 83), (98, 133), (140, 1055)]))
+}
