@@ -38,8 +38,11 @@ int main(int argc, char** argv) {
   std::ofstream recording;
   if (argc > 1) recording.open(argv[1], std::ios::binary);
 
+  meeting::Options options = meeting::default_options();
+  options.lead_in_ms = 200;
+
   const meeting::Time start = std::chrono::steady_clock::now();
-  meeting::Mixer mixer(meeting::default_options(), start);
+  meeting::Mixer mixer(options, start);
   for (meeting::Id id = 0; id < people.size(); id++) mixer.join(id);
 
   std::mt19937 random(1);

@@ -112,7 +112,7 @@ void test_threads_share_a_mixer() {
 // twelve while muted, so each sample of a mix shows where it came from.
 class RandomMeeting {
  public:
-  explicit RandomMeeting(unsigned seed) : random_(seed) {}
+  RandomMeeting(unsigned seed, std::uint32_t lead_in_ms) : random_(seed), lead_in_ms_(lead_in_ms) {}
 
   // Returns how many samples were heard.
   long run() {
@@ -199,9 +199,10 @@ class RandomMeeting {
   }
 
   std::mt19937 random_;
+  std::uint32_t lead_in_ms_;
   Options options_{.sample_rate = 48000, .frame_ms = 1 + below(40), .max_speakers = 1 + below(4),
                    .allowance_ms = 20 * below(5), .fade_ms = 25 * below(4), .buffer_ms = 400,
-                   .lead_in_ms = 0, .quiet_level = 128};
+                   .lead_in_ms = lead_in_ms_, .quiet_level = 128};
   Mixer mixer_{options_, start};
   std::array<Person, muted_lane> people_;
   std::set<Id> floor_;
@@ -209,7 +210,10 @@ class RandomMeeting {
 };
 
 void test_random_meetings() {
-  for (unsigned seed = 0; seed < 100; seed++) CHECK(RandomMeeting(seed).run() > 100000);
+  for (unsigned seed = 0; seed < 100; seed++) {
+    CHECK(RandomMeeting(seed, 0).run() > 100000);
+    CHECK(RandomMeeting(seed, 3 * (seed + 1)).run() > 100000);
+  }
 }
 
 // Everybody talks all the time, which is the most work for the mixer.
@@ -234,8 +238,8 @@ void test_load(Id people, int seconds, Options options) {
   CHECK(frames == seconds * 1000 / options.frame_ms && speakers == options.max_speakers);
 
   std::chrono::duration<double> took = std::chrono::steady_clock::now() - began;
-  std::printf("%d people for %d s at %u Hz took %.2f s\n", int(people), seconds,
-              options.sample_rate, took.count());
+  std::printf("%d people for %d s at %u Hz with a %u ms lead-in took %.2f s\n", int(people),
+              seconds, options.sample_rate, options.lead_in_ms, took.count());
 }
 
 }  // namespace
@@ -246,9 +250,13 @@ int main() {
   test_threads_share_a_mixer();
   test_random_meetings();
 
-  test_load(12, 15 * 60, default_options());
-  test_load(1000, 5, default_options());
-  test_load(100, 5, {.sample_rate = 192000, .frame_ms = 120, .max_speakers = 100,
-                     .allowance_ms = 1000, .fade_ms = UINT32_MAX, .buffer_ms = UINT32_MAX,
-                     .lead_in_ms = 0, .quiet_level = 128});
+  for (std::uint32_t lead_in_ms : {0, 300}) {
+    Options options = default_options();
+    options.lead_in_ms = lead_in_ms;
+    test_load(12, 15 * 60, options);
+    test_load(1000, 5, options);
+    test_load(100, 5, {.sample_rate = 192000, .frame_ms = 120, .max_speakers = 100,
+                       .allowance_ms = 1000, .fade_ms = UINT32_MAX, .buffer_ms = UINT32_MAX,
+                       .lead_in_ms = lead_in_ms, .quiet_level = 128});
+  }
 }
