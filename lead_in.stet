@@ -15,6 +15,8 @@ pub fn LeadIn.samples(self) -> [i16] { @frames.waiting() }
 // The same, for claims that can't call ordinary code.
 pub spec fn LeadIn.contents(self) -> [i16] { @frames.contents() }
 
+pub spec fn LeadIn.size_after_gap(self) -> Int { @contents().size - @size_before_gap }
+
 // Adds a frame, and keeps the newest `capacity` samples.
 pub fn LeadIn.add(edit self, frame: [i16], capacity: Size) {
   dropped = @frames.add(frame, capacity)

@@ -11,7 +11,7 @@ import ./notice { Notice }
 import ./options { BadOption, Options, Plan }
 import ./sound { Fade, Mix, ParticipantId, Voice, faded, full_gain, gain_at, limited }
 import ./speech { Activity }
-import ./stream { Stream, has_moved_on, is_tail }
+import ./stream { Stream, has_begun, has_moved_on, is_tail, skips_only_quiet }
 
 pub type RosterError = already_joined | not_joined
 
@@ -41,6 +41,7 @@ pub type Mixer {
   claim @floor.max_speakers == @plan.max_speakers
   claim @floor.frame_size == @plan.frame_size and @floor.fade_step == @plan.fade_step
   claim every seat in @floor.seats { @streams.has(seat.speaker) and not @is_muted(seat.speaker) }
+  claim every _, stream in @streams { stream.fits(@plan) }
   claim @announced.all_distinct(id => id)
   claim every method { @plan == old @plan }
   claim every method { succeeds or identical(self, old self) }
@@ -54,6 +55,8 @@ pub type Mixer {
     every anyone: ParticipantId {
       @is_flowing(anyone) == (old self).is_flowing(anyone)
         and @time_behind(anyone) == (old self).time_behind(anyone)
+        and @has_floor(anyone) == (old self).has_floor(anyone)
+        and @quiet_time(anyone) == (old self).quiet_time(anyone)
     }
   }
 
@@ -64,6 +67,19 @@ spec fn Mixer.is_muted(self, id: ParticipantId) -> Bool {
 // The samples that a participant has pushed, and that haven't been mixed or dropped.
 spec fn Mixer.waiting(self, id: ParticipantId) -> [i16] {
   if @streams.get(id) is some(stream) { stream.inbox.contents() } else { [] }
+}
+
+// The samples that have gone by, and that would be played before those.
+spec fn Mixer.lead_in(self, id: ParticipantId) -> [i16] {
+  if @streams.get(id) is some(stream) { stream.lead_in.contents() } else { [] }
+}
+
+spec fn Mixer.unplayed(self, id: ParticipantId) -> [i16] {
+  if @streams.get(id) is some(stream) { stream.unplayed() } else { [] }
+}
+
+spec fn Mixer.will_have_sound(self, id: ParticipantId) -> Bool {
+  @streams.get(id) is some(stream) and stream.will_have_sound(@plan)
 }
 
 spec fn Mixer.has_frame(self, id: ParticipantId) -> Bool { @waiting(id).size >= @plan.frame_size }
@@ -77,6 +93,15 @@ spec fn Mixer.is_late(self, id: ParticipantId) -> Bool { @is_flowing(id) and not
 
 spec fn Mixer.time_behind(self, id: ParticipantId) -> Duration {
   if @streams.get(id) is some(stream) { stream.time_behind } else { 0s }
+}
+
+// Whether a participant was a speaker in the last frame, and hasn't been muted since.
+spec fn Mixer.has_floor(self, id: ParticipantId) -> Bool {
+  @streams.get(id) is some(stream) and stream.has_floor
+}
+
+spec fn Mixer.quiet_time(self, id: ParticipantId) -> Duration {
+  if @streams.get(id) is some(stream) { stream.quiet_time } else { 0s }
 }
 
 spec fn Mixer.next_activity(self, id: ParticipantId) -> Activity {
@@ -113,14 +138,14 @@ spec fn others_are_unchanged(before: Mixer, after: Mixer, id: ParticipantId) -> 
 
 spec fn Mixer.others_are_quiet(self, id: ParticipantId) -> Bool {
   every other: ParticipantId {
-    other == id or @is_muted(other) or every sample in @waiting(other) { sample == 0 }
+    other == id or @is_muted(other) or every sample in @unplayed(other) { sample == 0 }
   }
 }
 
 // What a seat should add to sample `i` of a listener's next mix.
 spec fn Mixer.share(self, seat: Seat, listener: ParticipantId, i: Int) -> Int {
   if seat.speaker == listener or @is_muted(seat.speaker) { return 0 }
-  faded(@waiting(seat.speaker).get(i) else 0, seat.fade, i)
+  faded(@unplayed(seat.speaker).get(i) else 0, seat.fade, i)
 }
 
 // Begins a meeting with nobody in it. Its first frame is due one frame's length after `now`.
@@ -151,6 +176,7 @@ export fn Mixer.new(options: Options, now: Duration) -> Mixer fails BadOption {
 export fn Mixer.join(edit self, id: ParticipantId) fails RosterError {
   claim fails == (old @streams).has(id)
   claim @streams.has(id) and @waiting(id) == (old self).waiting(id)
+  claim @lead_in(id) == (old self).lead_in(id)
   claim others_are_unchanged(old self, self, id)
 
   if @streams.has(id) { fail :already_joined }
@@ -176,8 +202,9 @@ export fn Mixer.leave(edit self, id: ParticipantId) fails RosterError {
 // thrown away, as are those that they push until they're unmuted. They still get a mix.
 export fn Mixer.mute(edit self, id: ParticipantId) fails RosterError {
   claim succeeds == @streams.has(id)
-  claim if succeeds { @is_muted(id) and @waiting(id).size == 0 }
+  claim if succeeds { @is_muted(id) and @unplayed(id).size == 0 }
   claim not @is_flowing(id) and @time_behind(id) == 0s
+  claim not @has_floor(id) and @quiet_time(id) == 0s
   claim if succeeds {
     @floor.seats == (old @floor).seats.filter(seat => seat.speaker != id)
   }
@@ -193,6 +220,7 @@ export fn Mixer.mute(edit self, id: ParticipantId) fails RosterError {
 export fn Mixer.unmute(edit self, id: ParticipantId) fails RosterError {
   claim succeeds == @streams.has(id)
   claim not @is_muted(id) and @waiting(id) == (old self).waiting(id)
+  claim @lead_in(id) == (old self).lead_in(id)
   claim others_are_unchanged(old self, self, id)
 
   edit stream = @streams.get(id) else fail :not_joined
@@ -205,9 +233,23 @@ export fn Mixer.push(edit self, id: ParticipantId, samples: [i16]) -> Int fails 
   spec all = (old self).waiting(id) + samples
 
   claim succeeds == @streams.has(id)
-  claim if @is_muted(id) { @waiting(id).size == 0 }
+  claim if @is_muted(id) { @unplayed(id).size == 0 }
   claim if succeeds and not @is_muted(id) {
     result == max(all.size - @plan.buffer_size, 0) and @waiting(id) == all[result..]
+  }
+
+  // A lead-in never reaches back across dropped samples, but a speaker keeps what they have of one.
+  claim if succeeds {
+    if result == 0 or @has_floor(id) {
+      @lead_in(id) == (old self).lead_in(id)
+    } else {
+      @lead_in(id).size == 0
+    }
+  }
+
+  claim if succeeds {
+    @streams[id].lead_in.size_after_gap()
+      == if result == 0 { (old @streams)[id].lead_in.size_after_gap() } else { 0 }
   }
 
   claim others_are_unchanged(old self, self, id)
@@ -270,24 +312,39 @@ export fn Mixer.pull(edit self, now: Duration) -> Frame? {
     }
   }
 
-  // A gain starts at zero and never jumps, and nobody who has a frame is cut off without a fade.
-  // `fade_ends_in_time` carries this over a run of frames.
+  // A gain starts at zero and never jumps, and nobody with anything to play is cut off without a
+  // fade. `fade_ends_in_time` carries this over a run of frames.
   claim if result is not none { fades_continue(old @floor, @floor) }
   claim if result is some(frame) {
     every id: ParticipantId {
-      if (old self).has_frame(id) and (old @floor).gain(id) > 0 { frame.speakers.has(id) }
+      if (old self).will_have_sound(id) and (old @floor).gain(id) > 0 { frame.speakers.has(id) }
     }
   }
 
-  // Samples only leave a stream, oldest first, and a speaker's are neither skipped nor repeated.
+  // Samples only leave a stream, oldest first. Those that were played have left, so none is
+  // repeated, and any others that a speaker loses are quiet.
   claim every id: ParticipantId { is_tail(@waiting(id), (old self).waiting(id)) }
+  claim every id: ParticipantId { is_tail(@unplayed(id), (old self).unplayed(id)) }
   claim if result is some(frame) {
     every id in frame.speakers {
-      @waiting(id).size == (old self).waiting(id).size - @plan.frame_size
+      skips_only_quiet((old self).unplayed(id), @unplayed(id), @plan)
     }
   }
 
-  // Anybody else gives up a frame too, or two while they're catching up.
+  // With a `lead_in_ms` of 0, a speaker's aren't skipped at all.
+  claim if result is some(frame) and not @plan.skips_pauses {
+    every id in frame.speakers {
+      @unplayed(id).size == (old self).unplayed(id).size - @plan.frame_size
+    }
+  }
+
+  // A lead-in makes nobody later than was asked for, and never grows during a turn.
+  claim every id: ParticipantId { @lead_in(id).size <= @plan.lead_in_size }
+  claim if result is some(frame) {
+    every id in frame.speakers { @lead_in(id).size <= (old self).lead_in(id).size }
+  }
+
+  // Everybody gives up a frame, and more only while they're catching up.
   claim if result is some(frame) { all_moved_on(old self, self, frame.speakers) }
 
   // So catching up never costs somebody the samples that cover their next delay.
@@ -333,9 +390,10 @@ export fn Mixer.pull(edit self, now: Duration) -> Frame? {
   @floor.advance(bids)
   mixes = @mixes()
 
-  // Scoring changed no input, so the mixes are of the samples that were waiting at the call.
-  prove every id: ParticipantId {
-    @waiting(id) == (old self).waiting(id) and @is_muted(id) == (old self).is_muted(id)
+  // Scoring changed no input, so the mixes are of the samples that were unplayed at the call.
+  prove every seat in @floor.seats {
+    @unplayed(seat.speaker) == (old self).unplayed(seat.speaker)
+      and @is_muted(seat.speaker) == (old self).is_muted(seat.speaker)
   }
 
   prove every mix in mixes {
@@ -355,15 +413,32 @@ export fn Mixer.pull(edit self, now: Duration) -> Frame? {
   Frame { mixes, speakers, notices }
 }
 
+spec fn Mixer.gaps_are_marked(self) -> Bool {
+  every _, stream in @streams {
+    stream.has_frame(@plan) or stream.lead_in.size_after_gap() == 0
+  }
+}
+
 fn Mixer.begin_frame(edit self) {
   claim every id: ParticipantId {
     @waiting(id) == (old self).waiting(id)
       and @time_behind(id) == (old self).time_behind(id)
       and @is_flowing(id) == (old self).has_frame(id)
+      and @will_have_sound(id) == (old self).will_have_sound(id)
   }
 
   claim every id: ParticipantId {
-    if @streams.get(id) is some(stream) and stream.is_flowing {
+    if @will_have_sound(id) { @unplayed(id) == (old self).unplayed(id) }
+  }
+
+  claim every id: ParticipantId {
+    if (old @streams).get(id) is some(earlier) and @streams.get(id) is some(later) {
+      has_begun(earlier, later, @plan)
+    }
+  }
+
+  claim every id: ParticipantId {
+    if @streams.get(id) is some(stream) and stream.will_have_sound(@plan) {
       stream.detector.activity() == (old self).next_activity(id)
         and stream.detector.is_established == (old self).will_be_established(id)
     }
@@ -373,7 +448,8 @@ fn Mixer.begin_frame(edit self) {
 }
 
 fn Mixer.bids(self) -> List<Bid> {
-  claim every id: ParticipantId { @has_frame(id) == result.any(bid => bid.speaker == id) }
+  proved require @gaps_are_marked()
+  claim every id: ParticipantId { @will_have_sound(id) == result.any(bid => bid.speaker == id) }
   claim result.all_distinct(bid => bid.speaker)
   claim every bid in result {
     @streams.get(bid.speaker) is some(stream)
@@ -382,7 +458,9 @@ fn Mixer.bids(self) -> List<Bid> {
   }
 
   claim count_speaking(result) == @streams.keys().count(id => {
-    @has_frame(id) and @streams.get(id) is some(stream) and stream.detector.activity() is :speaking
+    @will_have_sound(id)
+      and @streams.get(id) is some(stream)
+      and stream.detector.activity() is :speaking
   })
 
   @streams.filter_map((speaker, stream) => {
@@ -397,7 +475,7 @@ fn Mixer.bids(self) -> List<Bid> {
 }
 
 fn Mixer.mixes(self) -> List<Mix> {
-  proved require every seat in @floor.seats { @waiting(seat.speaker).size >= @plan.frame_size }
+  proved require every seat in @floor.seats { @will_have_sound(seat.speaker) }
   claim result.map(mix => mix.listener) == @streams.keys()
   claim every mix in result { mix.samples.size == @plan.frame_size }
   claim every mix in result {
@@ -414,7 +492,7 @@ fn Mixer.mixes(self) -> List<Mix> {
   prove every k, seat in @floor.seats {
     every i in 0..@plan.frame_size {
       not @is_muted(seat.speaker)
-        and voices[k].at(i) == faded(@waiting(seat.speaker).get(i) else 0, seat.fade, i)
+        and voices[k].at(i) == faded(@unplayed(seat.speaker).get(i) else 0, seat.fade, i)
     }
   }
 
@@ -422,6 +500,12 @@ fn Mixer.mixes(self) -> List<Mix> {
 }
 
 fn Mixer.end_frame(edit self, speakers: [ParticipantId]) {
+  proved require @gaps_are_marked() and every id in speakers { @will_have_sound(id) }
+  claim every id: ParticipantId { is_tail(@unplayed(id), (old self).unplayed(id)) }
+  claim every id in speakers {
+    skips_only_quiet((old self).unplayed(id), @unplayed(id), @plan)
+  }
+
   claim every id: ParticipantId { is_tail(@waiting(id), (old self).waiting(id)) }
   claim all_moved_on(old self, self, speakers)
   claim every id: ParticipantId { @is_flowing(id) == (old self).is_flowing(id) }

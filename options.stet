@@ -78,7 +78,7 @@ pub data Plan {
   lead_in_size: Size,
   skips_pauses: Bool,
   quiet_level: QuietLevel,
-} where allowance >= 0s
+} where allowance >= 0s and lead_in_size % frame_size == 0
 
 // Whether a plan is the one that the options ask for.
 pub spec fn Plan.follows(self, options: Options) -> Bool {

@@ -128,6 +128,13 @@ pub fn Detector.stall(edit self, time: Duration) {
   if @activity() is :silent { @voiced_blocks = 0 }
 }
 
+// The same, for claims.
+pub fn Detector.after_stalling(self, time: Duration) -> Detector {
+  var detector = self
+  detector.stall(time)
+  detector
+}
+
 fn Detector.pass_time(edit self, time: Duration) {
   @since_speech += time
   if @activity() is :silent { (@score, @speaking_blocks, @is_established) = (0, 0, false) }

@@ -30,6 +30,18 @@ pub type Stream {
   pub readonly quiet_time: Duration = 0s,
 }
   claim if @is_muted { @inbox.waiting().is_empty() and not @is_flowing }
+  claim if @is_muted { @lead_in.contents().size == 0 }
+  claim @has_floor or @lead_in.size_before_gap == 0
+
+// All the samples that could still be played, in order.
+pub spec fn Stream.unplayed(self) -> [i16] { @lead_in.contents() + @inbox.contents() }
+
+// Whether the lead-in is whole frames, and no longer than the plan allows.
+pub spec fn Stream.fits(self, plan: Plan) -> Bool {
+  @lead_in.contents().size <= plan.lead_in_size
+    and @lead_in.contents().size % plan.frame_size == 0
+    and @lead_in.size_before_gap % plan.frame_size == 0
+}
 
 pub fn Stream.new(plan: Plan) -> Stream { Stream { detector: Detector(plan.sample_rate) } }
 
@@ -59,6 +71,7 @@ pub fn Stream.can_play(self, plan: Plan) -> Bool { @has_lead_in(plan) or @has_fr
 
 pub fn Stream.frame_to_play(self, plan: Plan) -> [i16] {
   require @can_play(plan)
+  claim if @fits(plan) { result == @unplayed()[..plan.frame_size] }
 
   source = if @has_lead_in(plan) { @lead_in.samples() } else { @inbox.waiting() }
   source[..plan.frame_size]
@@ -67,23 +80,47 @@ pub fn Stream.frame_to_play(self, plan: Plan) -> [i16] {
 // Only a flowing stream is waited for, so a long stall holds the meeting up just once.
 pub fn Stream.is_awaited(self, plan: Plan) -> Bool { @is_flowing and not @has_frame(plan) }
 
-// What the detector will make of the next frame. Without one, there's nothing to hear.
+// Whether there will be anything to play in the next frame. Only a speaker's lead-in outlasts a
+// missed frame.
+pub spec fn Stream.will_have_sound(self, plan: Plan) -> Bool {
+  @inbox.contents().size >= plan.frame_size
+    or (@has_floor and @lead_in.contents().size >= plan.frame_size)
+}
+
+// The detector hears the frame that goes by, and never the lead-in.
+spec fn Stream.next_detector(self, plan: Plan) -> Detector {
+  if @inbox.contents().size < plan.frame_size { return @detector.after_stalling(plan.frame_time) }
+  @detector.after_hearing(@inbox.contents()[..plan.frame_size])
+}
+
+// What the detector will make of the next frame. With nothing to play, there's nothing to hear.
 pub spec fn Stream.next_activity(self, plan: Plan) -> Activity {
-  if @inbox.contents().size < plan.frame_size { return :silent }
-  @detector.after_hearing(@inbox.contents()[..plan.frame_size]).activity()
+  if @will_have_sound(plan) { @next_detector(plan).activity() } else { :silent }
 }
 
 pub spec fn Stream.will_be_established(self, plan: Plan) -> Bool {
-  @inbox.contents().size >= plan.frame_size
-    and @detector.after_hearing(@inbox.contents()[..plan.frame_size]).is_established
+  @will_have_sound(plan) and @next_detector(plan).is_established
+}
+
+// Whether a frame that's missed has been marked as a gap, and nothing else has been lost.
+pub spec fn has_begun(before: Stream, after: Stream, plan: Plan) -> Bool {
+  has_frame = before.inbox.contents().size >= plan.frame_size
+  after.inbox.contents() == before.inbox.contents()
+    and after.lead_in.contents()
+      == if has_frame or before.has_floor { before.lead_in.contents() } else { [] }
+    and after.lead_in.size_after_gap()
+      == if has_frame { before.lead_in.size_after_gap() } else { 0 }
+    and after.has_floor == before.has_floor
+    and after.quiet_time == before.quiet_time
 }
 
 // Scores the frame that's going by. A speaker with a lead-in plays it later.
 pub fn Stream.begin_frame(edit self, plan: Plan) {
   claim @is_flowing == (@inbox.contents().size >= plan.frame_size)
-  claim if @is_flowing { @detector.activity() == (old self).next_activity(plan) }
-  claim if @is_flowing {
-    @detector.is_established == (old self).will_be_established(plan)
+  claim has_begun(old self, self, plan)
+  claim if @will_have_sound(plan) {
+    @detector.activity() == (old self).next_activity(plan)
+      and @detector.is_established == (old self).will_be_established(plan)
   }
 
   @is_flowing = @has_frame(plan)
@@ -99,22 +136,71 @@ pub spec fn is_tail(tail: [i16], whole: [i16]) -> Bool {
   tail.size <= whole.size and tail == whole[whole.size - tail.size..]
 }
 
-// Whether a stream has given up a frame, if it had one. It skips a second one only if it has been
-// behind for the buffer's time without a break, and doesn't have the floor.
+pub spec fn is_quiet(samples: [i16], start: Int, end: Int, level: Int) -> Bool {
+  0 <= start <= end <= samples.size and every i in start..end { -level <= samples[i] <= level }
+}
+
+// Whether a stream has given up a frame, if it had one, and has skipped just what it should.
 pub spec fn has_moved_on(before: Stream, after: Stream, plan: Plan, has_floor: Bool) -> Bool {
-  waiting = before.inbox.contents().size
-  is_behind = waiting >= plan.allowance_size + 2 * plan.frame_size
+  is_behind = before.inbox.contents().size >= plan.allowance_size + 2 * plan.frame_size
   time_behind = if is_behind { before.time_behind + plan.frame_time } else { 0s }
-  skips = is_behind and time_behind >= plan.buffer_time and not has_floor
+  is_overdue = is_behind and time_behind >= plan.buffer_time
+  after.time_behind == time_behind
+    and after.has_floor == has_floor
+    and if has_floor {
+      has_played(before, after, plan, is_overdue)
+    } else {
+      has_gone_unheard(before, after, plan, is_overdue)
+    }
+}
+
+// Without the floor, a second frame goes by only if the stream is overdue to catch up. Both join
+// the lead-in, which a missed frame empties.
+spec fn has_gone_unheard(before: Stream, after: Stream, plan: Plan, is_overdue: Bool) -> Bool {
+  waiting = before.inbox.contents().size
   used = if waiting >= plan.frame_size { plan.frame_size } else { 0 }
-  skipped = if skips { plan.frame_size } else { 0 }
-  after.time_behind == time_behind and after.inbox.contents().size == waiting - used - skipped
+  skipped = if is_overdue { plan.frame_size } else { 0 }
+  unbroken = if used == 0 { 0 } else { before.lead_in.size_after_gap() + used + skipped }
+  after.inbox.contents().size == waiting - used - skipped
+    and after.lead_in.contents().size == min(unbroken, plan.lead_in_size)
+    and after.quiet_time == 0s
+}
+
+// With the floor, one frame is played. Once 60 ms of a pause has been, quiet frames are skipped
+// until the pause ends or the stream is no longer behind.
+spec fn has_played(before: Stream, after: Stream, plan: Plan, is_overdue: Bool) -> Bool {
+  waiting = before.inbox.contents().size
+  used = if waiting >= plan.frame_size { plan.frame_size } else { 0 }
+  to_make_up = before.lead_in.contents().size + used - plan.frame_size
+  behind = to_make_up + if is_overdue { waiting - used - plan.allowance_size } else { 0 }
+  limit = if after.quiet_time >= 60ms { behind } else { 0 }
+  skipped = before.unplayed().size - plan.frame_size - after.unplayed().size
+
+  is_pause = plan.skips_pauses and is_quiet(before.unplayed(), 0, plan.frame_size, plan.quiet_level)
+  pause_goes_on = is_quiet(after.unplayed(), 0, plan.frame_size, plan.quiet_level)
+  unbroken = if used == 0 { 0 } else { before.lead_in.size_after_gap() + used }
+  after.quiet_time == if is_pause { before.quiet_time + plan.frame_time } else { 0s }
+    and 0 <= skipped <= limit
+    and skipped % plan.frame_size == 0
+    and (skipped + plan.frame_size > limit or not pause_goes_on)
+    and after.lead_in.contents().size == max(to_make_up - skipped, 0)
+    and after.lead_in.size_after_gap() == min(unbroken, after.lead_in.contents().size)
+}
+
+// Whether `after` is shorter than `before` by its first frame, and otherwise only by quiet samples.
+pub spec fn skips_only_quiet(before: [i16], after: [i16], plan: Plan) -> Bool {
+  is_quiet(before, plan.frame_size, before.size - after.size, plan.quiet_level)
 }
 
 // Moves past the frame that was mixed. Part of a frame stays until the rest of it arrives.
 pub fn Stream.end_frame(edit self, plan: Plan, has_floor: Bool) {
+  proved require @fits(plan) and (@has_frame(plan) or @lead_in.size_after_gap() == 0)
+  proved require if has_floor { @can_play(plan) }
   claim is_tail(@inbox.contents(), (old @inbox).contents())
+  claim is_tail(@unplayed(), (old self).unplayed())
+  claim if has_floor { skips_only_quiet((old self).unplayed(), @unplayed(), plan) }
   claim has_moved_on(old self, self, plan, has_floor)
+  claim @fits(plan)
 
   if has_floor { @end_played_frame(plan) } else { @end_unheard_frame(plan) }
 
@@ -167,17 +253,37 @@ fn Stream.move_to_lead_in(edit self, plan: Plan) {
 
 // Skips quiet frames for as long as the stream is late, making up its lead-in first.
 fn Stream.skip_pause(edit self, plan: Plan) {
-  while starts_quiet(@lead_in.samples(), plan) { @lead_in.remove(plan.frame_size) }
+  while starts_quiet(@lead_in.samples(), plan) {
+    invariant lacks_only_quiet_frames(@lead_in.contents(), (old @lead_in).contents(), plan)
+    invariant @lead_in.size_after_gap()
+      == min((old @lead_in).size_after_gap(), @lead_in.contents().size)
+
+    @lead_in.remove(plan.frame_size)
+  }
+
   if @has_lead_in(plan) { return }
 
   while @is_behind(plan) and starts_quiet(@inbox.waiting(), plan) {
+    invariant lacks_only_quiet_frames(@inbox.contents(), (old @inbox).contents(), plan)
+    invariant @inbox.contents().size
+      >= if (old self).is_behind(plan) { plan.allowance_size } else { (old @inbox).contents().size }
+
     @detector.hear(@inbox.waiting()[..plan.frame_size])
     @inbox.remove(plan.frame_size)
   }
 }
 
+spec fn lacks_only_quiet_frames(tail: [i16], whole: [i16], plan: Plan) -> Bool {
+  skipped = whole.size - tail.size
+  is_tail(tail, whole)
+    and skipped % plan.frame_size == 0
+    and is_quiet(whole, 0, skipped, plan.quiet_level)
+}
+
 // Whether these samples begin with a whole frame that's quiet.
 fn starts_quiet(samples: [i16], plan: Plan) -> Bool {
+  claim result == is_quiet(samples, 0, plan.frame_size, plan.quiet_level)
+
   samples.size >= plan.frame_size
     and samples[..plan.frame_size].all(sample => Int(sample).abs() <= plan.quiet_level)
 }
