@@ -1,5 +1,8 @@
 # Notes
 
+## Open questions
+- **Should catching up leave room for a large packet?** As the ticket asks, a speaker who is behind after a stall skips at once until only the allowance is left. Just after a large packet, that won't last until the next. After a 400 ms stall with the default allowance, 60 to 120 ms packets then held a frame in about half of my trials, and 100 or 120 ms packets cost the speaker the floor for a moment in 7 of 100. Packets of 20 or 40 ms did neither. The alternative is to skip only what has been spare all through `buffer_ms`, which leaves such a speaker a little later.
+
 ## Rules that must always hold
 1. I never hear my own input in my mix.
 2. While I'm muted I contribute nothing, and what I said then is never played later.

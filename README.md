@@ -8,7 +8,7 @@ A library for a C++ conference server. Push each participant's decoded samples (
     c++ -std=c++20 -O2 -Idist/c -Ihosts/cpp hosts/cpp/standup.cpp dist/c/libmixer.a -pthread -o dist/standup
     dist/standup
 
-The demo is a standup with twelve noisy microphones, a stall and a mute. `test/hosts.sh` runs it and the C++ tests.
+The demo is a standup with twelve noisy microphones, a stall and a mute, and a lead-in of 200 ms. `test/hosts.sh` runs it and the C++ tests.
 
 ## Call it
 
@@ -23,7 +23,9 @@ Compile this as you did the demo. It prints `1 hears 480 samples`, and the same 
 
 int main() {
   using Clock = std::chrono::steady_clock;
-  meeting::Mixer mixer(meeting::default_options(), Clock::now());
+  meeting::Options options = meeting::default_options();
+  options.lead_in_ms = 200;
+  meeting::Mixer mixer(options, Clock::now());
   mixer.join(1);
   mixer.join(2);
 
@@ -53,37 +55,51 @@ There are also `leave`, `mute` and `unmute`. Any thread may call a `meeting::Mix
 | `allowance_ms` | 40 | How long a frame waits for late samples |
 | `fade_ms` | 20 | How long a speaker takes to fade in or out |
 | `buffer_ms` | 500 | How much of one person's audio can wait, which has to cover the allowance and two frames. Leave room for the largest packet too, or one person's stall overflows the others. When it's full, `push` drops the oldest and returns the count |
+| `lead_in_ms` | 0 | From 0 to 300, and **200 is recommended**. How far back a turn is heard from. At 0 there's no lead-in, and a speaker never catches up during a turn |
+| `quiet_level` | 128 | From 0 to 32,767. A frame is quiet if no sample in it is beyond plus or minus this |
 
 For a lost packet, push the decoder's concealment or nothing. A hum that comes back after zeros sounds like a new syllable.
 
-Fifteen minutes of twelve people all talking takes about 0.8 s of one core. A thousand people take about 8% of a core.
+Fifteen minutes of twelve people all talking takes about 0.8 s of one core. A thousand people take about 8% of a core. A lead-in adds less than a tenth to either.
+
+## Lead-in and catching up
+
+It takes a moment to tell speech from a click, so without a lead-in every turn loses its start. With one, a new speaker is heard from up to `lead_in_ms` earlier, rounded down to whole frames, and goes on that much late. They get the floor just as soon, and nobody else is delayed. If they miss a frame, they go on being heard from what's left of the lead-in.
+
+They catch up in their pauses. Of each run of quiet frames, the first 60 ms is played, rounded up to whole frames, and the rest is skipped until the lead-in is made up. A speaker whom a stall has left behind for `buffer_ms` skips pauses too, until they have just the allowance to spare. If their packets are longer than the allowance, they can then run dry before the next one, so set `allowance_ms` to cover a packet.
+
+**A microphone that's never quiet stays late for its whole turn,** as the demo's do. So set `quiet_level` above your microphones' background, and below their softest speech. A turn isn't lengthened to play what's still unheard.
 
 ## What's proved
 
 For any samples and any order of calls:
 
-- A mix is exactly the sum of the other speakers' faded samples, clipped to 16 bits. The listener's own samples are never in it.
-- A muted participant adds nothing to any mix, and stays muted until they're unmuted or leave. None of their samples are kept for later.
+- A mix is exactly the sum of the other speakers' faded samples, clipped to 16 bits. Each speaker gives their oldest unplayed frame, from their own lead-in if they have one. The listener's own samples are never in it.
+- A muted participant adds nothing to any mix, and stays muted until they're unmuted or leave. None of their samples are kept for later, even as a lead-in.
 - Every frame has one mix for each connected participant, and every mix is one frame long.
-- A frame is ready at the end of its time, unless somebody who supplied the last one is late. Then it's ready when their samples come, and no later than the allowance. One stall holds only one frame, and delays don't add up.
-- Each frame uses one frame of everybody's waiting samples, if they have that many, oldest first. A second is skipped exactly when somebody without the floor has been behind for `buffer_ms`.
+- A frame is ready at the end of its time, unless somebody who supplied the last one is late. Then it's ready when their samples come, and no later than the allowance. One stall holds only one frame, and delays don't add up. A lead-in counts neither toward who is late nor against `buffer_ms`.
+- In each frame, one frame of everybody's waiting samples goes by, if they have that many, oldest first. For somebody without the floor, a second does exactly when they've been behind for `buffer_ms`.
+- No sample is played twice, or out of order.
+- A turn's lead-in is the frames that just went by unheard, up to `lead_in_ms`. It stops at anything that a turn has played or skipped, and at a join, a mute, a missed frame or an overflow. It never grows during the turn.
+- While somebody has the floor, only quiet frames of theirs are skipped, unless their buffer overflows. They're exactly the ones described above, and none if `lead_in_ms` is 0.
 - No frame has more than `max_speakers` voices, counting those that are fading.
 - Somebody who is speaking gets a place if one is free, and nobody else is given one. Somebody who is silent is faded out.
 - If no more than `max_speakers` are speaking, none of them is faded out, and one waits for a place only while somebody else is fading out. If that many or more are speaking, everybody else is faded out.
 - Somebody who is speaking or has paused starts to fade out only if another is speaking and wants a place. To interrupt somebody who is speaking, that speech has to be established.
-- A speaker's gain starts at zero, and goes on from where the last frame left it. A fade that isn't reversed ends within `fade_ms`, by the smallest steps that allow that. Only a mute, a leave or a missed frame cuts a speaker off without one.
+- A speaker's gain starts at zero, and goes on from where the last frame left it. A fade that isn't reversed ends within `fade_ms`, by the smallest steps that allow that. Only a mute, a leave or a missed frame with nothing left to play cuts a speaker off without one.
 - Every change of speakers has one notice, no notice is false, and those who left come first.
-- Options are accepted exactly when they keep the rules in the table above, and a refusal names one that doesn't. The frame, the allowance, the buffer and the fade are the sizes that were asked for.
+- Options are accepted exactly when they keep the rules in the table above, and a refusal names one that doesn't. The frame, the allowance, the buffer, the fade and the lead-in are the sizes that were asked for.
 - A refused call changes nothing, and no call panics. Running out of memory still ends the process.
 
-The proofs stop at the speech detector. "Speaking", "paused", "silent" and "established" (speaking for half a second) are its verdicts on a participant's next frame, and nothing proves that they're right.
+The proofs stop at the speech detector. "Speaking", "paused", "silent" and "established" (speaking for half a second) are its verdicts on a participant's audio as it goes by, and nothing proves that they're right. Somebody with nothing to play counts as silent.
 
 ## What's only tested
 
 - Telling speech from noise, and so that anybody is heard, and how long a pause may last. The tests use made-up voices, hum that starts, beats or rumbles, and even and uneven keys, so try it on your own recordings.
+- That a lead-in is long enough to reach a turn's first sound.
 - Which of several rivals wins a place, which holder loses it, and that a stronger speaker does get to interrupt.
-- That the detector hears each sample once, starts afresh after a mute or a leave, and forgets a syllable after a long stall.
-- The C++ wrapper and its lock. Its tests also check the rules on echo, muting, sizes, delay and notices on the built library, in random meetings.
+- That the detector hears each sample once, even in a pause that's skipped, starts afresh after a mute or a leave, and forgets a syllable after a long stall.
+- The C++ wrapper and its lock. Its tests also check the rules on echo, muting, sizes, delay and notices on the built library, in random meetings with and without a lead-in.
 
 Keys that ring for long can still pass for speech, and then hold a free place for a second. In made-up uneven typing, that's rare when a ring falls by 1/e in 10 ms, and happens about once in ten minutes at 20 ms and once a minute at 30 ms. At 50 ms, a typist holds a place a third of the time, and can interrupt a faint speaker. A room's echo makes it likelier. A hum that keeps cutting out, or that beats or rumbles at about 150 Hz or more, can also hold a place and interrupt a quiet speaker.
 
