@@ -1,7 +1,7 @@
 # Notes
 
 ## Open questions
-- **Should catching up leave room for a large packet?** As the ticket asks, a speaker who is behind after a stall skips at once until only the allowance is left. Just after a large packet, that won't last until the next. After a 400 ms stall with the default allowance, 60 to 120 ms packets then held a frame in about half of my trials, and 100 or 120 ms packets cost the speaker the floor for a moment in 7 of 100. Packets of 20 or 40 ms did neither. The alternative is to skip only what has been spare all through `buffer_ms`, which leaves such a speaker a little later.
+- **What if more chairs speak than there are places?** The ticket says that a chair always gets a place, and that a chair who is speaking never gives way. Only the second is a "must hold", so a chair waits while every place is held by a chair who is speaking. With one place, a host can't break in on a co-host.
 
 ## Rules that must always hold
 1. I never hear my own input in my mix.
@@ -14,6 +14,8 @@
 8. None of my samples is ever played twice, or out of order.
 9. While I have the floor, only quiet frames of mine are skipped, unless my buffer overflows.
 10. My lead-in never makes me later by more than `lead_in_ms`, and never delays anybody else.
+11. While I'm a chair and am speaking, nobody takes my place from me.
+12. A meeting that has never had a chair goes exactly as it did before there were chairs.
 
 ## Other rules
 - Frames follow the caller's clock, and a push isn't told the time. A frame is due when its time has passed, and the allowance counts from then. Sending quickly never speeds the meeting up.
@@ -21,7 +23,9 @@
 - Speech takes a pitch, and a level that rises well above the background. So a whisper is heard only by luck, a held note loses the floor, a voice under a louder hum never gets it, and music does.
 - Telling speech from a click takes 40 to 80 ms of voice, and a first syllable that's short, wavers or has keys over it can be missed whole. What the lead-in doesn't reach is lost.
 - A speaker keeps the floor for a second after their last speech, but after 300 ms gives way to anybody who is speaking.
-- With the floor full, an interrupter needs half a second of speaking and more than twice the weakest speaker's score, and is heard once that speaker has faded out. Of two newcomers, one who has spoken for half a second comes first, and if they tie, the one who joined first wins.
+- With the floor full, an interrupter who isn't a chair needs half a second of speaking and more than twice the score of the weakest speaker who isn't one either, and is heard once that speaker has faded out. Of two newcomers, one who has spoken for half a second comes first, and if they tie, the one who joined first wins.
+- A chair's half second is only needed to break in. One who has the floor keeps it by speaking, however briefly they've spoken. They have it until the notice that they left, so one who speaks or is made a chair while fading out rises again.
+- Of two chairs who want one place, and have both spoken for half a second, the higher score gets it, and then the one who joined first.
 - A hum that starts suddenly is like a vowel for up to half a second, or about 100 ms at a mains pitch. It can take a free or paused place, and keep it as a speaker would.
 - A speaker's audio isn't filtered or leveled, so their own typing is heard while they have the floor.
 - The floor is judged from the audio as it goes by, and not as it's played. A turn isn't lengthened for what's still unheard, so a late speaker who is interrupted loses that much.
@@ -32,6 +36,7 @@
 - Only somebody who supplied the last frame is waited for. So a newcomer, a muted person and one who has already stalled delay nobody.
 - Only whole frames are mixed. Part of one waits for the rest, and late samples are played late.
 - A stream that has had more than the allowance and a frame to spare for `buffer_ms` skips every other frame until it has caught up, which leaves it the allowance. While it has the floor it skips only pauses, once its lead-in is made up, and nothing if `lead_in_ms` is 0.
+- Catching up leaves only the allowance, so a server with large packets should set the allowance to cover one.
 - A pause that's skipped counts at its full length toward giving up the floor.
 - Frames keep coming, as silence, when nobody sends anything. A caller who pulls late gets all that it missed, for whoever is connected then.
 - A participant joins unmuted, and an id that's used again starts afresh.
