@@ -1,3 +1,5 @@
+import random { Rng }
+
 // Its fades take two frames.
 fn floor_for(max_speakers: u32) -> Floor { Floor(max_speakers, 2, full_gain / 4) }
 
@@ -62,4 +64,58 @@ test "a speaker who starts again while fading out rises from where they were" {
   floor.advance([Bid { speaker: 1, activity: :silent, score: 0 }])
   floor.advance([speaking(1, 5)])
   expect floor.seats[0].fade == Fade { start: full_gain / 2, step: full_gain / 4 }
+}
+
+// A slow model of who should be heard. It lets in one rival at a time, and ranks nobody else.
+fn deserving(before: Floor, bids: [Bid]) -> List<ParticipantId> {
+  up = before.seats.filter(seat => seat.fade.step > 0).map(seat => seat.speaker)
+  var holders = bids.filter(bid => up.has(bid.speaker) and bid.activity is not :silent)
+  var rivals = bids.filter(bid => bid.activity is :speaking and not holders.has(bid))
+  var winners = List<Bid>()
+  rivals.sort_by(bid => (not bid.is_established, -bid.score, bid.speaker))
+  for rival in rivals {
+    if holders.size + winners.size == before.max_speakers {
+      loser = giving_way(holders, rival) else continue
+      holders.retain(bid => bid.speaker != loser)
+    }
+
+    winners.push(rival)
+  }
+
+  (holders + winners).map(bid => bid.speaker)
+}
+
+fn giving_way(holders: [Bid], rival: Bid) -> ParticipantId? {
+  weakest_first = holders.sorted_by(bid => (bid.score, -Int(bid.speaker)))
+  if weakest_first.first_where(bid => bid.activity is :pausing) is some(bid) { return bid.speaker }
+  weakest = try weakest_first.first()
+  if rival.is_established and rival.score > 2 * weakest.score { weakest.speaker } else { none }
+}
+
+// The scores are coarse, so that ties and exact doubles are common.
+fn any_bid(edit rng: Rng, speaker: ParticipantId) -> Bid? {
+  if rng.below(10) == 0 { return none }
+  activity = [Activity.silent, :pausing, :speaking, :speaking, :speaking][rng.below(5)]
+  Bid { speaker, activity, score: 100 * rng.below(8), is_established: rng.below(3) > 0 }
+}
+
+test "the floor goes to the same people as in the model" (seed: u32) {
+  var rng = random.new(seed), floor = floor_for(each(1, 2, 3))
+  var people = List<Bid?>.filled(6, none)
+  for _ in 0..200 {
+    for id, edit bid in people {
+      if rng.below(4) == 0 { bid = any_bid(edit rng, u64(id)) }
+    }
+
+    bids = people.filter_map(bid => bid)
+    wanted = deserving(floor, bids)
+    staying = floor.seats
+      .filter(seat => seat.fade.gain_after(2) > 0 and people[Int(seat.speaker)] is not none)
+      .map(seat => seat.speaker)
+    queue = staying + wanted.filter(id => not staying.has(id))
+
+    floor.advance(bids)
+    expect floor.speakers() == queue.first_items(floor.max_speakers)
+    expect floor.seats.all(seat => (seat.fade.step > 0) == wanted.has(seat.speaker))
+  }
 }
