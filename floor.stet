@@ -13,12 +13,16 @@ pub data Bid {
 
   // Whether they've been speaking for too long to be a noise that has just started.
   is_established: Bool = false,
+
+  is_chair: Bool = false,
 }
 
 // A place on the floor, with its speaker's fade in the current frame.
 pub data Seat { speaker: ParticipantId, fade: Fade }
 
 fn Seat.is_leaving(self) -> Bool { @fade.step < 0 }
+
+type Standing = holding | leaving | unseated
 
 // A speaker keeps their seat until they've faded out, so whoever replaces them waits for that.
 pub type Floor {
@@ -139,8 +143,9 @@ pub fn Floor.advance(edit self, bids: [Bid]) {
     }
   }
 
-  @finish_frame(bids)
+  // This comes before any seat is freed, so that a chair can keep theirs to the end of a fade.
   chosen = @choose(bids)
+  @finish_frame(bids)
   @steer_fades(chosen)
   @admit(chosen)
 
@@ -208,11 +213,11 @@ fn Floor.choose(self, bids: [Bid]) -> List<Bid> {
   proved require bids.all_distinct(bid => bid.speaker)
   claim result.all_distinct(bid => bid.speaker) and result.size <= @max_speakers
   claim every bid in result {
-    bids.has(bid) and is_eligible(bid.activity, @is_held_by(bid.speaker))
+    bids.has(bid) and is_eligible(bid.activity, @standing(bid.speaker))
   }
 
   claim every bid in bids {
-    if is_eligible(bid.activity, @is_held_by(bid.speaker)) {
+    if is_eligible(bid.activity, @standing(bid.speaker)) {
       result.has(bid) or result.size == @max_speakers
     }
   }
@@ -231,8 +236,8 @@ fn Floor.choose(self, bids: [Bid]) -> List<Bid> {
     }
   }
 
-  var chosen = bids.filter(bid => is_eligible(bid.activity, @is_held_by(bid.speaker)))
-  chosen.sort_by(bid => rank(bid, @is_held_by(bid.speaker)))
+  var chosen = bids.filter(bid => is_eligible(bid.activity, @standing(bid.speaker)))
+  chosen.sort_by(bid => rank(bid, @standing(bid.speaker)))
   proof speaking_come_first(chosen)
 
   chosen.truncate(@max_speakers)
@@ -249,29 +254,32 @@ fn Floor.choose(self, bids: [Bid]) -> List<Bid> {
   chosen
 }
 
-fn Floor.is_held_by(self, speaker: ParticipantId) -> Bool {
-  @seats.any(seat => seat.speaker == speaker and not seat.is_leaving())
+fn Floor.standing(self, speaker: ParticipantId) -> Standing {
+  seat = @seats.first_where(seat => seat.speaker == speaker) else return :unseated
+  if seat.is_leaving() { :leaving } else { :holding }
 }
 
-table is_eligible(activity: Activity, is_holder: Bool) -> Bool {
-  :speaking | _    => true
-  :pausing  | true => true
-  _         | _    => false
+table is_eligible(activity: Activity, standing: Standing) -> Bool {
+  :speaking | _        => true
+  :pausing  | :holding => true
+  _         | _        => false
 }
 
 // Lower is better. A holder's score counts double, so that the floor doesn't flap between two
 // similar voices.
-fn rank(bid: Bid, is_holder: Bool) -> (Int, Int) {
-  score = if is_holder { 2 * bid.score + 1 } else { bid.score }
-  (tier(bid.activity, is_holder, bid.is_established), -score)
+fn rank(bid: Bid, standing: Standing) -> (Int, Int) {
+  score = if standing is :holding { 2 * bid.score + 1 } else { bid.score }
+  (tier(bid.activity, bid.is_chair, standing, bid.is_established), -score)
 }
 
 // A sound that has only just begun may be a noise, so however loud, it can't interrupt a speaker.
-table tier(activity: Activity, is_holder: Bool, is_established: Bool) -> Int {
-  :speaking | true  | _     => 0
-  :speaking | false | true  => 0
-  :speaking | false | false => 1
-  _         | _     | _     => 2
+table tier(activity: Activity, is_chair: Bool, standing: Standing, is_established: Bool) -> Int {
+  :speaking | true  | :holding or :leaving | _     => 0
+  :speaking | true  | :unseated            | true  => 1
+  :speaking | false | :holding             | _     => 2
+  :speaking | false | _                    | true  => 2
+  :speaking | _     | _                    | false => 3
+  _         | _     | _                    | _     => 4
 }
 
 proof fn speaking_come_first(bids: [Bid]) {

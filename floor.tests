@@ -7,6 +7,10 @@ fn speaking(speaker: ParticipantId, score: Score) -> Bid {
   Bid { speaker, activity: :speaking, score, is_established: true }
 }
 
+fn chair(speaker: ParticipantId, score: Score) -> Bid {
+  Bid { ..speaking(speaker, score), is_chair: true }
+}
+
 // Returns the speakers in each frame.
 fn Floor.run(edit self, frames: Size, bids: [Bid]) -> List<List<ParticipantId>> {
   require Set.of(bids.map(bid => bid.speaker)).size == bids.size
@@ -66,13 +70,50 @@ test "a speaker who starts again while fading out rises from where they were" {
   expect floor.seats[0].fade == Fade { start: full_gain / 2, step: full_gain / 4 }
 }
 
-// A slow model of who should be heard. It lets in one rival at a time, and ranks nobody else.
+test "somebody who has paused gives way to a chair before the weakest speaker does" {
+  var floor = floor_for(2)
+  strong = each(speaking(1, 9000), chair(1, 9000))
+  expect floor.run(2, [strong, speaking(2, 5)]) == [[1, 2], [1, 2]]
+  expect floor.run(3, [Bid { ..strong, activity: :pausing }, speaking(2, 5), chair(3, 0)])
+    == [[1, 2], [1, 2], [2, 3]]
+}
+
+test "a chair is heard next, even if the seat was being freed for somebody else" {
+  var floor = floor_for(1)
+  _ = floor.run(2, [speaking(1, 100)])
+  _ = floor.run(1, [speaking(1, 100), speaking(2, 900)])
+  expect floor.run(2, [speaking(1, 100), speaking(2, 900), chair(3, 0)]) == [[1], [3]]
+}
+
+test "a chair who has only just begun doesn't give way, even to another chair" {
+  var floor = floor_for(1)
+  faint = Bid { ..chair(2, 0), is_established: false }
+  expect floor.run(1, [faint]) == [[2]]
+  expect floor.run(3, [each(speaking(1, 30_000), chair(1, 30_000)), faint]) == [[2], [2], [2]]
+}
+
+test "a chair who speaks again before their seat is freed keeps it" {
+  var floor = floor_for(1)
+  faint = Bid { ..chair(2, 0), is_established: each(false, true) }
+  rival = each(speaking(1, 30_000), chair(1, 30_000))
+  _ = floor.run(2, [faint])
+  _ = floor.run(each(1, 2), [rival, Bid { ..faint, activity: :pausing }])
+  expect floor.seats[0].is_leaving()
+  expect floor.run(3, [rival, faint]) == [[2], [2], [2]]
+}
+
+// A slow model of who should be heard, in the order that they'd be seated. It lets in one rival at
+// a time.
 fn deserving(before: Floor, bids: [Bid]) -> List<ParticipantId> {
   up = before.seats.filter(seat => seat.fade.step > 0).map(seat => seat.speaker)
-  var holders = bids.filter(bid => up.has(bid.speaker) and bid.activity is not :silent)
+  var holders = bids.filter(bid => {
+    if bid.is_chair and bid.activity is :speaking { return before.speakers().has(bid.speaker) }
+    up.has(bid.speaker) and bid.activity is not :silent
+  })
+
   var rivals = bids.filter(bid => bid.activity is :speaking and not holders.has(bid))
   var winners = List<Bid>()
-  rivals.sort_by(bid => (not bid.is_established, -bid.score, bid.speaker))
+  rivals.sort_by(bid => (not may_break_in(bid), not bid.is_established, -bid.score, bid.speaker))
   for rival in rivals {
     if holders.size + winners.size == before.max_speakers {
       loser = giving_way(holders, rival) else continue
@@ -82,29 +123,34 @@ fn deserving(before: Floor, bids: [Bid]) -> List<ParticipantId> {
     winners.push(rival)
   }
 
-  (holders + winners).map(bid => bid.speaker)
+  (holders.sorted_by(bid => -bid.score) + winners).map(bid => bid.speaker)
 }
+
+fn may_break_in(bid: Bid) -> Bool { bid.is_chair and bid.is_established }
 
 fn giving_way(holders: [Bid], rival: Bid) -> ParticipantId? {
   weakest_first = holders.sorted_by(bid => (bid.score, -Int(bid.speaker)))
   if weakest_first.first_where(bid => bid.activity is :pausing) is some(bid) { return bid.speaker }
-  weakest = try weakest_first.first()
+  weakest = try weakest_first.first_where(bid => not bid.is_chair)
+  if may_break_in(rival) { return weakest.speaker }
   if rival.is_established and rival.score > 2 * weakest.score { weakest.speaker } else { none }
 }
 
 // The scores are coarse, so that ties and exact doubles are common.
-fn any_bid(edit rng: Rng, speaker: ParticipantId) -> Bid? {
+fn any_bid(edit rng: Rng, speaker: ParticipantId, chair_percent: Int) -> Bid? {
   if rng.below(10) == 0 { return none }
   activity = [Activity.silent, :pausing, :speaking, :speaking, :speaking][rng.below(5)]
-  Bid { speaker, activity, score: 100 * rng.below(8), is_established: rng.below(3) > 0 }
+  is_chair = rng.below(100) < chair_percent
+  Bid { speaker, activity, score: 100 * rng.below(8), is_established: rng.below(3) > 0, is_chair }
 }
 
 test "the floor goes to the same people as in the model" (seed: u32) {
   var rng = random.new(seed), floor = floor_for(each(1, 2, 3))
   var people = List<Bid?>.filled(6, none)
+  chair_percent = each(0, 20, 60)
   for _ in 0..200 {
     for id, edit bid in people {
-      if rng.below(4) == 0 { bid = any_bid(edit rng, u64(id)) }
+      if rng.below(4) == 0 { bid = any_bid(edit rng, u64(id), chair_percent) }
     }
 
     bids = people.filter_map(bid => bid)
