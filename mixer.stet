@@ -227,6 +227,13 @@ export fn Mixer.unmute(edit self, id: ParticipantId) fails RosterError {
   stream.unmute()
 }
 
+// Makes a participant a chair, or takes that back, from the next frame that's pulled. A chair
+// breaks in after half a second of speech, and never gives way while speaking.
+export fn Mixer.set_chair(edit self, id: ParticipantId, is_chair: Bool) fails RosterError {
+  edit stream = @streams.get(id) else fail :not_joined
+  stream.set_chair(is_chair)
+}
+
 // Takes a participant's next samples, of any number. If their buffer overflows, its oldest samples
 // are dropped, and this returns how many.
 export fn Mixer.push(edit self, id: ParticipantId, samples: [i16]) -> Int fails RosterError {
@@ -470,6 +477,7 @@ fn Mixer.bids(self) -> List<Bid> {
       activity: stream.detector.activity(),
       score: stream.detector.score,
       is_established: stream.detector.is_established,
+      is_chair: stream.is_chair,
     }
   })
 }

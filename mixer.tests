@@ -74,6 +74,7 @@ test "a near voice takes the only seat from a distant one, but not from an equal
 
 test "noise that starts loudly doesn't take the only seat from a speaker" {
   var mixer = meeting(2, Options { ..narrowband, max_speakers: 1 })
+  mixer.set_chair(1, each(false, true))
   voice = talk(2000, each(300.0, 2000.0))
   buzz = hum(1000, 32_000.0, each(50.0, 60.0, 100.0))
   noise = silence(1000) + each(typing(1000, 32_000.0), buzz)
@@ -99,6 +100,7 @@ test "no hum interrupts a speaker, whenever it starts" (
   delay: u8,
 ) {
   var mixer = meeting(2, Options { ..narrowband, frame_ms, max_speakers: 1 })
+  mixer.set_chair(1, each(false, true))
   after_ms = 200 + 4 * Int(delay)
   noise = silence(after_ms) + hum(1000, F64(each(hum_level, 32_000)), F64(pitch))
   frames = mixer.play([talk(after_ms + 1000, F64(each(300, voice_level))), noise])
@@ -243,6 +245,7 @@ test "a call about the wrong participant is refused, and changes nothing" {
   expect mixer.leave(1) fails :not_joined
   expect mixer.mute(1) fails :not_joined
   expect mixer.unmute(1) fails :not_joined
+  expect mixer.set_chair(1, each(true, false)) fails :not_joined
   expect mixer.push(1, [1]) fails :not_joined
   expect mixer == meeting(1)
 }

@@ -14,6 +14,7 @@ data PastFrame { samples: List<i16>, run: Int }
 
 type Person {
   options: Options,
+  is_chair: Bool = false,
   detector: Detector = Detector(8000),
   waiting: List<i16> = [],
   supplied_last: Bool = false,
@@ -62,7 +63,7 @@ fn Person.bid(edit self, speaker: u64) -> Bid? {
   }
 
   (score, is_established) = (@detector.score, @detector.is_established)
-  Bid { speaker, activity: @detector.activity(), score, is_established }
+  Bid { speaker, activity: @detector.activity(), score, is_established, is_chair: @is_chair }
 }
 
 fn Person.play(edit self) -> List<i16> {
@@ -165,6 +166,7 @@ fn Sender.packet(edit self, edit rng: Rng, now_ms: Int, frame_size: Int) -> List
 
 test "the mixer plays the same frames as the model" (seed: u32) {
   var rng = random.new(seed)
+  has_chairs = each(false, true)
   chosen = any_options(edit rng)
   frame_size = 8 * Int(chosen.frame_ms)
   fade_step = full_gain.ceil_div(max(8 * Int(chosen.fade_ms), 1))
@@ -183,7 +185,12 @@ test "the mixer plays the same frames as the model" (seed: u32) {
       if rng.below(80_000) < frame_size {
         meeting.mute(u64(id))
         meeting.unmute(u64(id))
-        person = Person { options: chosen }
+        person = Person { options: chosen, is_chair: person.is_chair }
+      }
+
+      if has_chairs and rng.below(16_000) < frame_size {
+        person.is_chair = rng.below(2) == 0
+        meeting.set_chair(u64(id), person.is_chair)
       }
     }
 

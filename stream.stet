@@ -10,6 +10,7 @@ const shortest_pause = 60ms
 
 pub type Stream {
   pub readonly is_muted: Bool = false,
+  pub readonly is_chair: Bool = false,
 
   // Whether the stream had the last frame in time.
   pub readonly is_flowing: Bool = false,
@@ -58,10 +59,14 @@ fn Stream.mark_gap(edit self) {
   if not @has_floor { @lead_in.forget_before_gap() }
 }
 
-// Forgets all that the stream has been given, so that none of it can be played after an unmute.
-pub fn Stream.mute(edit self, plan: Plan) { self = Stream { ..Stream(plan), is_muted: true } }
+// Forgets all the audio that the stream has had, so that none of it can be played after an unmute.
+pub fn Stream.mute(edit self, plan: Plan) {
+  self = Stream { ..Stream(plan), is_muted: true, is_chair: @is_chair }
+}
 
 pub fn Stream.unmute(edit self) { @is_muted = false }
+
+pub fn Stream.set_chair(edit self, is_chair: Bool) { @is_chair = is_chair }
 
 pub fn Stream.has_frame(self, plan: Plan) -> Bool { @inbox.waiting().size >= plan.frame_size }
 
