@@ -77,6 +77,7 @@ class Mixer {
   void leave(Id id) { change(mixer_Mixer_leave, id); }
   void mute(Id id) { change(mixer_Mixer_mute, id); }
   void unmute(Id id) { change(mixer_Mixer_unmute, id); }
+  void set_chair(Id id, bool is_chair) { change(mixer_Mixer_set_chair, id, is_chair); }
 
   // Returns how many of this participant's oldest samples were dropped to make room.
   [[nodiscard]] std::int64_t push(Id id, Samples input) {
@@ -109,9 +110,10 @@ class Mixer {
     throw std::invalid_argument("participant " + std::to_string(id) + reason);
   }
 
-  void change(mixer_NothingOrRosterError (*call)(mixer_Mixer*, Id), Id id) {
+  template <typename... Args>
+  void change(mixer_NothingOrRosterError (*call)(mixer_Mixer*, Id, Args...), Id id, Args... args) {
     std::lock_guard lock(mutex_);
-    auto result = call(&mixer_, id);
+    auto result = call(&mixer_, id, args...);
     if (result.kind == mixer_NothingOrRosterError_failed) refuse(id, result.failed);
   }
 

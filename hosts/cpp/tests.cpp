@@ -56,6 +56,7 @@ void test_mistakes_throw() {
   mixer.join(1);
   CHECK(refusal([&] { mixer.join(1); }) == "participant 1 has already joined");
   CHECK(refusal([&] { mixer.mute(2); }) == "participant 2 hasn't joined");
+  CHECK(refusal([&] { mixer.set_chair(2, true); }) == "participant 2 hasn't joined");
   CHECK(refusal([&] { (void)mixer.push(2, {}); }) == "participant 2 hasn't joined");
   CHECK(mixer.push(1, {}) == 0);
   CHECK(!mixer.pull(Time::min()) && mixer.pull(Time::max()));
@@ -71,6 +72,27 @@ void test_frame_outlives_mixer() {
   }
   CHECK(frame->mixes()[0].listener == UINT64_MAX);
   CHECK(std::ranges::count(samples(frame->mixes()[0]), 0) == 480);
+}
+
+// Two people talk all the time, and the fainter is a chair for the middle second of three.
+void test_chair_breaks_in() {
+  const auto loud = one_second_of_talk(48000);
+  auto faint = loud;
+  for (auto& sample : faint) sample /= 20;
+
+  Options options = default_options();
+  options.max_speakers = 1;
+  Mixer mixer(options, start);
+  mixer.join(1);
+  mixer.join(2);
+  for (int number = 0; number < 300; number++) {
+    if (number == 100 || number == 200) mixer.set_chair(2, number == 100);
+    CHECK(mixer.push(1, Samples(loud).subspan(number % 100 * 480, 480)) == 0);
+    CHECK(mixer.push(2, Samples(faint).subspan(number % 100 * 480, 480)) == 0);
+    auto frame = mixer.pull(start + 10ms * (number + 1));
+    Id speaker = 102 <= number && number < 202 ? 2 : 1;
+    CHECK(number < 10 || std::ranges::equal(frame->speakers(), std::array{speaker}));
+  }
 }
 
 // Three threads push each frame while a fourth pulls the one before, and a fifth comes and goes.
@@ -92,6 +114,7 @@ void test_threads_share_a_mixer() {
   threads.emplace_back([&] {
     for (int visit = 0; visit < 5000; visit++) {
       mixer.join(9);
+      mixer.set_chair(9, true);
       mixer.leave(9);
     }
   });
@@ -112,7 +135,8 @@ void test_threads_share_a_mixer() {
 // twelve while muted, so each sample of a mix shows where it came from.
 class RandomMeeting {
  public:
-  RandomMeeting(unsigned seed, std::uint32_t lead_in_ms) : random_(seed), lead_in_ms_(lead_in_ms) {}
+  RandomMeeting(unsigned seed, std::uint32_t lead_in_ms, bool has_chairs = false)
+      : random_(seed), lead_in_ms_(lead_in_ms), has_chairs_(has_chairs) {}
 
   // Returns how many samples were heard.
   long run() {
@@ -147,6 +171,7 @@ class RandomMeeting {
     }
     if (!person.is_present) return;
 
+    if (has_chairs_ && below(100) == 0) mixer_.set_chair(id, below(3) == 0);
     if (below(person.is_muted ? 40 : 200) == 0) {
       person.is_muted ? mixer_.unmute(id) : mixer_.mute(id);
       person.is_muted = !person.is_muted;
@@ -200,6 +225,7 @@ class RandomMeeting {
 
   std::mt19937 random_;
   std::uint32_t lead_in_ms_;
+  bool has_chairs_;
   Options options_{.sample_rate = 48000, .frame_ms = 1 + below(40), .max_speakers = 1 + below(4),
                    .allowance_ms = 20 * below(5), .fade_ms = 25 * below(4), .buffer_ms = 400,
                    .lead_in_ms = lead_in_ms_, .quiet_level = 128};
@@ -213,6 +239,7 @@ void test_random_meetings() {
   for (unsigned seed = 0; seed < 100; seed++) {
     CHECK(RandomMeeting(seed, 0).run() > 100000);
     CHECK(RandomMeeting(seed, 3 * (seed + 1)).run() > 100000);
+    CHECK(RandomMeeting(seed, 3 * seed, true).run() > 100000);
   }
 }
 
@@ -247,6 +274,7 @@ void test_load(Id people, int seconds, Options options) {
 int main() {
   test_mistakes_throw();
   test_frame_outlives_mixer();
+  test_chair_breaks_in();
   test_threads_share_a_mixer();
   test_random_meetings();
 
