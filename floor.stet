@@ -57,7 +57,7 @@ spec fn has_bid(bids: [Bid], speaker: ParticipantId) -> Bool {
   any bid in bids { bid.speaker == speaker }
 }
 
-spec fn Floor.has_seat(self, speaker: ParticipantId) -> Bool {
+pub spec fn Floor.has_seat(self, speaker: ParticipantId) -> Bool {
   any seat in @seats { seat.speaker == speaker }
 }
 
@@ -95,13 +95,22 @@ pub spec fn Floor.puts_speech_first(
   speaking: Int,
 ) -> Bool {
   if activity is not :speaking { return speaking < @max_speakers or not @is_up(speaker) }
-  awaits_fade = not @has_seat(speaker) and any seat in @seats { seat.fade.step < 0 }
-  speaking > @max_speakers or @is_up(speaker) or awaits_fade
+  speaking > @max_speakers or @is_up(speaker) or @awaits_fade(speaker)
+}
+
+pub spec fn Floor.awaits_fade(self, speaker: ParticipantId) -> Bool {
+  not @has_seat(speaker) and any seat in @seats { seat.fade.step < 0 }
+}
+
+spec fn Bid.is_speaking_chair(self) -> Bool { @is_chair and @activity is :speaking }
+
+spec fn has_speaking_chair(bids: [Bid], speaker: ParticipantId) -> Bool {
+  any bid in bids { bid.speaker == speaker and bid.is_speaking_chair() }
 }
 
 // Whether a rival has the right to a holder's seat.
 spec fn Floor.may_displace(self, rival: Bid, holder: Bid) -> Bool {
-  outdoes = rival.is_established and rival.score > 2 * holder.score
+  outdoes = rival.is_established and (rival.is_chair or rival.score > 2 * holder.score)
   rival.activity is :speaking
     and not @is_up(rival.speaker)
     and (holder.activity is :pausing or outdoes)
@@ -143,6 +152,24 @@ pub fn Floor.advance(edit self, bids: [Bid]) {
     }
   }
 
+  claim every bid in bids {
+    if bid.is_speaking_chair() and (old self).has_seat(bid.speaker) { @is_up(bid.speaker) }
+  }
+
+  claim every bid in bids {
+    if bid.is_speaking_chair() and bid.is_established and not @is_up(bid.speaker) {
+      @awaits_fade(bid.speaker) or every seat in @seats { has_speaking_chair(bids, seat.speaker) }
+    }
+  }
+
+  claim every bid in bids {
+    if bid.is_speaking_chair() and bid.is_established and not @is_up(bid.speaker) {
+      every seat in @seats {
+        seat.fade.start > 0 or has_speaking_chair(bids, seat.speaker)
+      }
+    }
+  }
+
   // This comes before any seat is freed, so that a chair can keep theirs to the end of a fade.
   chosen = @choose(bids)
   @finish_frame(bids)
@@ -159,6 +186,17 @@ pub fn Floor.advance(edit self, bids: [Bid]) {
     every bid in chosen { @has_seat(bid.speaker) }
   } by {
     pigeonhole(@seats, seat => seat.speaker, chosen.map(bid => bid.speaker))
+  }
+
+  // Only others who had seats come before a chair whose seat was freed, so there's room for them
+  // all.
+  prove every bid in chosen {
+    if bid.is_speaking_chair() and (old self).has_seat(bid.speaker) and not @has_seat(bid.speaker) {
+      @seats.size < @max_speakers
+    }
+  } by {
+    prove every seat in @seats { (old self).has_seat(seat.speaker) }
+    pigeonhole(@speakers() + [bid.speaker], id => id, (old self).speakers())
   }
 }
 
@@ -201,6 +239,12 @@ fn Floor.admit(edit self, chosen: [Bid]) {
 
   claim @seats.size == @max_speakers or every bid in chosen { @has_seat(bid.speaker) }
 
+  // Nobody is seated ahead of a better bid.
+  claim every j, bid in chosen {
+    @has_seat(bid.speaker)
+      or every k in old @seats.size..@seats.size { has_bid(chosen[..j], @seats[k].speaker) }
+  }
+
   for bid in chosen {
     if @seats.size < @max_speakers and not @seats.any(seat => seat.speaker == bid.speaker) {
       @seats.push(Seat { speaker: bid.speaker, fade: Fade { start: 0, step: @fade_step } })
@@ -236,6 +280,29 @@ fn Floor.choose(self, bids: [Bid]) -> List<Bid> {
     }
   }
 
+  claim every bid in bids {
+    if bid.is_speaking_chair() and @has_seat(bid.speaker) { result.has(bid) }
+  }
+
+  claim every j, bid in result {
+    if bid.is_speaking_chair() and @has_seat(bid.speaker) {
+      every k in 0..j { @has_seat(result[k].speaker) }
+    }
+  }
+
+  // Only another chair comes before one whose speech is established.
+  claim every bid in bids {
+    if bid.is_speaking_chair() and bid.is_established {
+      result.has(bid) or every other in result { other.is_speaking_chair() }
+    }
+  }
+
+  claim every j, bid in result {
+    if bid.is_speaking_chair() and bid.is_established {
+      every k in 0..j { result[k].is_speaking_chair() }
+    }
+  }
+
   var chosen = bids.filter(bid => is_eligible(bid.activity, @standing(bid.speaker)))
   chosen.sort_by(bid => rank(bid, @standing(bid.speaker)))
   proof speaking_come_first(chosen)
@@ -244,7 +311,9 @@ fn Floor.choose(self, bids: [Bid]) -> List<Bid> {
 
   // There's a seat for every holder, so if one is left out, somebody who was chosen has none.
   prove every bid in bids {
-    if @is_up(bid.speaker) and chosen.size == @max_speakers and not has_bid(chosen, bid.speaker) {
+    if @has_seat(bid.speaker)
+        and chosen.size == @max_speakers
+        and not has_bid(chosen, bid.speaker) {
       any rival in chosen { not @has_seat(rival.speaker) }
     }
   } by {

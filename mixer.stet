@@ -50,6 +50,9 @@ pub type Mixer {
   claim every method except [mute, unmute, leave] {
     every anyone: ParticipantId { @is_muted(anyone) == (old self).is_muted(anyone) }
   }
+  claim every method except [set_chair, leave] {
+    every anyone: ParticipantId { @is_chair(anyone) == (old self).is_chair(anyone) }
+  }
   claim every method except [pull, mute, leave] { @floor == old @floor }
   claim every pub method except [pull, mute, leave] {
     every anyone: ParticipantId {
@@ -62,6 +65,10 @@ pub type Mixer {
 
 spec fn Mixer.is_muted(self, id: ParticipantId) -> Bool {
   @streams.get(id) is some(stream) and stream.is_muted
+}
+
+spec fn Mixer.is_chair(self, id: ParticipantId) -> Bool {
+  @streams.get(id) is some(stream) and stream.is_chair
 }
 
 // The samples that a participant has pushed, and that haven't been mixed or dropped.
@@ -110,6 +117,14 @@ spec fn Mixer.next_activity(self, id: ParticipantId) -> Activity {
 
 spec fn Mixer.will_be_established(self, id: ParticipantId) -> Bool {
   @streams.get(id) is some(stream) and stream.will_be_established(@plan)
+}
+
+spec fn Mixer.is_speaking_chair(self, id: ParticipantId) -> Bool {
+  @is_chair(id) and @next_activity(id) is :speaking
+}
+
+spec fn Mixer.may_break_in(self, id: ParticipantId) -> Bool {
+  @is_speaking_chair(id) and @will_be_established(id)
 }
 
 spec fn Mixer.may_displace(self, rival: ParticipantId, holder: ParticipantId) -> Bool {
@@ -230,6 +245,17 @@ export fn Mixer.unmute(edit self, id: ParticipantId) fails RosterError {
 // Makes a participant a chair, or takes that back, from the next frame that's pulled. A chair
 // breaks in after half a second of speech, and never gives way while speaking.
 export fn Mixer.set_chair(edit self, id: ParticipantId, is_chair: Bool) fails RosterError {
+  claim succeeds == @streams.has(id)
+  claim if succeeds { @is_chair(id) == is_chair }
+  claim if (old self).is_chair(id) == is_chair { identical(self, old self) }
+  claim @waiting(id) == (old self).waiting(id) and @lead_in(id) == (old self).lead_in(id)
+  claim others_are_unchanged(old self, self, id)
+
+  // Earlier speech still counts.
+  claim if succeeds {
+    identical(@streams[id].detector, (old @streams)[id].detector)
+  }
+
   edit stream = @streams.get(id) else fail :not_joined
   stream.set_chair(is_chair)
 }
@@ -316,6 +342,34 @@ export fn Mixer.pull(edit self, now: Duration) -> Frame? {
   claim every id: ParticipantId {
     if (old @floor).is_up(id) and (old self).next_activity(id) is not :silent {
       @floor.is_up(id) or any rival: ParticipantId { (old self).may_displace(rival, id) }
+    }
+  }
+
+  // A chair who has the floor and is speaking never gives way.
+  claim if result is not none {
+    every id: ParticipantId {
+      if (old @floor).has_seat(id) and (old self).is_speaking_chair(id) { @floor.is_up(id) }
+    }
+  }
+
+  // After half a second, a chair waits only for a fade, or while speaking chairs have every place.
+  claim if result is not none {
+    every id: ParticipantId {
+      if (old self).may_break_in(id) and not @floor.is_up(id) {
+        @floor.awaits_fade(id)
+          or every seat in @floor.seats { (old self).is_speaking_chair(seat.speaker) }
+      }
+    }
+  }
+
+  // While they wait, nobody but a chair starts a turn.
+  claim if result is not none {
+    every id: ParticipantId {
+      if (old self).may_break_in(id) and not @floor.is_up(id) {
+        every seat in @floor.seats {
+          seat.fade.start > 0 or (old self).is_speaking_chair(seat.speaker)
+        }
+      }
     }
   }
 
@@ -462,6 +516,7 @@ fn Mixer.bids(self) -> List<Bid> {
     @streams.get(bid.speaker) is some(stream)
       and bid.activity == stream.detector.activity()
       and bid.is_established == stream.detector.is_established
+      and bid.is_chair == stream.is_chair
   }
 
   claim count_speaking(result) == @streams.keys().count(id => {
