@@ -1,6 +1,7 @@
 # Notes
 
 ## Open questions
+- **Should a chair need a new half second after each pause?** Rule 7 has a gap that chairs widen. The usual half second stays earned through a pause of up to a second, and a sudden hum of about 90 Hz or more starts as a vowel does. So a hum that starts within a second of somebody's last word can interrupt. Before, that took twice the speaker's score. From a chair it takes none, and cut a speaker off for 400 to 750 ms in my trials. The two sounds can't be told apart when the floor is decided, so I couldn't refuse only the hum. Asking for a new half second would close most of the gap, but a chair who was replaced while drawing breath would then go unheard for another half second.
 - **What if more chairs speak than there are places?** The ticket says that a chair always gets a place, and that a chair who is speaking never gives way. Only the second is a "must hold", so a chair waits while every place is held by a chair who is speaking. With one place, a host can't break in on a co-host.
 
 ## Rules that must always hold
@@ -10,7 +11,7 @@
 4. Somebody else's stall delays my audio by no more than the allowance, however long or often they stall.
 5. I never hear more speakers at once than the limit, counting those who are fading.
 6. The notices tell me exactly who can be heard.
-7. Typing and steady hum don't take the floor from somebody who is talking. The exceptions are keys that ring for long, and a hum that keeps cutting out or swells at a vowel's pitch.
+7. Typing and steady hum don't take the floor from somebody who is talking. The exceptions are keys that ring for long, and a hum that keeps cutting out or swells at a vowel's pitch. The first open question has a case where this doesn't hold yet.
 8. None of my samples is ever played twice, or out of order.
 9. While I have the floor, only quiet frames of mine are skipped, unless my buffer overflows.
 10. My lead-in never makes me later by more than `lead_in_ms`, and never delays anybody else.
@@ -25,6 +26,8 @@
 - A speaker keeps the floor for a second after their last speech, but after 300 ms gives way to anybody who is speaking.
 - With the floor full, an interrupter who isn't a chair needs half a second of speaking and more than twice the score of the weakest speaker who isn't one either, and is heard once that speaker has faded out. Of two newcomers, one who has spoken for half a second comes first, and if they tie, the one who joined first wins.
 - A chair's half second is only needed to break in. One who has the floor keeps it by speaking, however briefly they've spoken. They have it until the notice that they left, so one who speaks or is made a chair while fading out rises again.
+- A chair's half second is anybody's: it has to end in a syllable, which can add a frame or two to even talk, and it stays earned until they've been silent for a second.
+- A fade that makes room for a chair can be reversed as any other can, such as when another speaker pauses. The chair then waits for that speaker's fade.
 - Of two chairs who want one place, and have both spoken for half a second, the higher score gets it, and then the one who joined first.
 - A hum that starts suddenly is like a vowel for up to half a second, or about 100 ms at a mains pitch. It can take a free or paused place, and keep it as a speaker would.
 - A speaker's audio isn't filtered or leveled, so their own typing is heard while they have the floor.

@@ -28,6 +28,7 @@ int main() {
   meeting::Mixer mixer(options, Clock::now());
   mixer.join(1);
   mixer.join(2);
+  mixer.set_chair(1, true);  // 1 runs the meeting, and can break in.
 
   std::vector<std::int16_t> decoded(960);
   if (mixer.push(1, decoded) > 0) std::cerr << "1's buffer overflowed\n";
@@ -70,6 +71,14 @@ They catch up in their pauses. Of each run of quiet frames, the first 60 ms is p
 
 **A microphone that's never quiet stays late for its whole turn,** as the demo's do. So set `quiet_level` above your microphones' background, and below their softest speech. A turn isn't lengthened to play what's still unheard.
 
+## Chairs
+
+`mixer.set_chair(id, true)` makes a connected participant a chair, and `mixer.set_chair(id, false)` takes that back, from the next frame that's pulled. There can be several. Nobody is one on joining. It lasts through a mute, ends with a leave, and has no notice.
+
+A chair who has spoken for half a second gets a place, whatever the scores. If the floor is full, somebody who has paused gives way, and otherwise the weakest speaker who isn't a chair. The chair is heard once that person has faded out. No lead-in reaches back that far, so their first word or two are lost.
+
+A chair who has the floor and is speaking never gives way, even to another chair, so **with one place, a host waits for a co-host to pause.** A chair who pauses, falls silent, stalls or is muted loses the floor as anybody does. No place is kept free for a chair, and a chair is mixed no louder.
+
 ## What's proved
 
 For any samples and any order of calls:
@@ -86,6 +95,9 @@ For any samples and any order of calls:
 - Somebody who is speaking gets a place if one is free, and nobody else is given one. Somebody who is silent is faded out.
 - If no more than `max_speakers` are speaking, none of them is faded out, and one waits for a place only while somebody else is fading out. If that many or more are speaking, everybody else is faded out.
 - Somebody who is speaking or has paused starts to fade out only if another is speaking and wants a place. To interrupt somebody who is speaking, that speech has to be established.
+- A chair who has the floor and is speaking keeps it, and isn't faded out.
+- A chair who is speaking, and whose speech is established, waits for a place only while somebody is fading out, or chairs who are speaking have them all. While they wait, nobody but a chair starts a turn.
+- Only `set_chair` makes somebody a chair, and only that or a leave ends it. It's refused exactly when the id hasn't joined. Saying it twice changes nothing, and earlier speech still counts.
 - A speaker's gain starts at zero, and goes on from where the last frame left it. A fade that isn't reversed ends within `fade_ms`, by the smallest steps that allow that. Only a mute, a leave or a missed frame with nothing left to play cuts a speaker off without one.
 - Every change of speakers has one notice, no notice is false, and those who left come first.
 - Options are accepted exactly when they keep the rules in the table above, and a refusal names one that doesn't. The frame, the allowance, the buffer, the fade and the lead-in are the sizes that were asked for.
@@ -97,10 +109,13 @@ The proofs stop at the speech detector. "Speaking", "paused", "silent" and "esta
 
 - Telling speech from noise, and so that anybody is heard, and how long a pause may last. The tests use made-up voices, hum that starts, beats or rumbles, and even and uneven keys, so try it on your own recordings.
 - That a lead-in is long enough to reach a turn's first sound.
-- Which of several rivals wins a place, which holder loses it, and that a stronger speaker does get to interrupt.
+- Which of several rivals wins a place, which holder loses it, and that a stronger speaker does get to interrupt. That includes who gives way to a chair, and how soon.
+- That a meeting with no chair goes as it did before there were chairs.
 - That the detector hears each sample once, even in a pause that's skipped, starts afresh after a mute or a leave, and forgets a syllable after a long stall.
-- The C++ wrapper and its lock. Its tests also check the rules on echo, muting, sizes, delay and notices on the built library, in random meetings with and without a lead-in.
+- The C++ wrapper and its lock. Its tests also check the rules on echo, muting, sizes, delay and notices on the built library, in random meetings with and without a lead-in and chairs.
 
 Keys that ring for long can still pass for speech, and then hold a free place for a second. In made-up uneven typing, that's rare when a ring falls by 1/e in 10 ms, and happens about once in ten minutes at 20 ms and once a minute at 30 ms. At 50 ms, a typist holds a place a third of the time, and can interrupt a faint speaker. A room's echo makes it likelier. A hum that keeps cutting out, or that beats or rumbles at about 150 Hz or more, can also hold a place and interrupt a quiet speaker.
+
+A chair needs no score to break in, so from a chair's microphone those noises can interrupt even a strong speaker. So can a steady hum of about 90 Hz or more that starts within a second of the chair's last word, for up to 0.8 s.
 
 The plain C functions check at run time that a time is within 2^60 microseconds of zero, and end the process if it isn't. The meeting's time stops at that limit too, so there `pull` never runs out of frames. A `steady_clock` time is always well inside it.
