@@ -81,29 +81,40 @@ A chair who has the floor and is speaking never gives way, even to another chair
 
 ## What's proved
 
-For any samples and any order of calls:
+These rules hold for any samples and any order of calls.
 
-- A mix is exactly the sum of the other speakers' faded samples, clipped to 16 bits. Each speaker gives their oldest unplayed frame, from their own lead-in if they have one. The listener's own samples are never in it.
+**The proofs stop at the speech detector.** It decides who is *speaking*, who has *paused*, who is *silent*, and whose speech is *established*, which takes half a second, counting the gaps between words. Nothing proves that it's right, and it does take some noise for speech: see the next section and [REVIEWS.md](REVIEWS.md). Somebody who misses a frame, with no lead-in left to play, counts as silent in that frame, even in mid-word.
+
+What you hear:
+
+- A mix is exactly the sum of the other speakers' faded samples, clipped to 16 bits. The listener's own samples are never in it.
 - A muted participant adds nothing to any mix, and stays muted until they're unmuted or leave. None of their samples are kept for later, even as a lead-in.
 - Every frame has one mix for each connected participant, and every mix is one frame long.
-- A frame is ready at the end of its time, unless somebody who supplied the last one is late. Then it's ready when their samples come, and no later than the allowance. One stall holds only one frame, and delays don't add up. A lead-in counts neither toward who is late nor against `buffer_ms`.
-- In each frame, one frame of everybody's waiting samples goes by, if they have that many, oldest first. For somebody without the floor, a second does exactly when they've been behind for `buffer_ms`.
-- No sample is played twice, or out of order.
-- A turn's lead-in is the frames that just went by unheard, up to `lead_in_ms`. It stops at anything that a turn has played or skipped, and at a join, a mute, a missed frame or an overflow. It never grows during the turn.
-- While somebody has the floor, only quiet frames of theirs are skipped, unless their buffer overflows. They're exactly the ones described above, and none if `lead_in_ms` is 0.
 - No frame has more than `max_speakers` voices, counting those that are fading.
-- Somebody who is speaking gets a place if one is free, and nobody else is given one. Somebody who is silent is faded out.
-- If no more than `max_speakers` are speaking, none of them is faded out, and one waits for a place only while somebody else is fading out. If that many or more are speaking, everybody else is faded out.
-- Somebody who is speaking or has paused starts to fade out only if another is speaking and wants a place. To interrupt somebody who is speaking, that speech has to be established.
-- A chair who has the floor and is speaking keeps it, and isn't faded out.
-- A chair who is speaking, and whose speech is established, waits for a place only while somebody is fading out, or chairs who are speaking have them all. While they wait, nobody but a chair starts a turn.
-- Only `set_chair` makes somebody a chair, and only that or a leave ends it. It's refused exactly when the id hasn't joined. Saying it twice changes nothing, and earlier speech still counts.
-- A speaker's gain starts at zero, and goes on from where the last frame left it. A fade that isn't reversed ends within `fade_ms`, by the smallest steps that allow that. Only a mute, a leave or a missed frame with nothing left to play cuts a speaker off without one.
-- Every change of speakers has one notice, no notice is false, and those who left come first.
-- Options are accepted exactly when they keep the rules in the table above, and a refusal names one that doesn't. The frame, the allowance, the buffer, the fade and the lead-in are the sizes that were asked for.
-- A refused call changes nothing, and no call panics. Running out of memory still ends the process.
+- A speaker fades in from zero, and their volume never jumps. A fade that isn't reversed ends within `fade_ms`, and is as gentle as that allows. Only a mute, a leave or a missed frame with nothing left to play cuts a speaker off without a fade.
+- There's one notice for each id that has taken or left the floor since the frame before. There are no others, and those who left come first.
 
-The proofs stop at the speech detector. "Speaking", "paused", "silent" and "established" (speaking for half a second) are its verdicts on a participant's audio as it goes by, and nothing proves that they're right. Somebody with nothing to play counts as silent.
+When you hear it:
+
+- A frame is ready at the end of its time, unless somebody who supplied the last one is late. Then it's ready when their samples come, and no later than the allowance. One stall holds only one frame, and delays don't add up.
+- Each speaker is heard from their oldest unplayed frame. No sample is played twice, or out of order.
+- Each frame uses up one frame of everybody's waiting samples, if they have that many. Somebody without the floor who is behind gives up a second frame, to catch up. Behind means that they've had the allowance and a frame to spare for all of the last `buffer_ms`.
+- While somebody has the floor, only quiet frames of theirs are skipped, unless their buffer overflows. They're exactly the ones that "Lead-in and catching up" describes, and none if `lead_in_ms` is 0.
+- A turn's lead-in is the frames that just went by unheard, up to `lead_in_ms`. It stops at anything that a turn has played or skipped, and at a join, a mute, a missed frame or an overflow. It never grows during the turn, and counts neither toward who is late nor against `buffer_ms`.
+
+Who has the floor:
+
+- Somebody who is speaking gets a place if one is free, and nobody else is given one. Somebody who is silent is faded out.
+- If there are places for all who are speaking, none of them is faded out, and they wait only for somebody else's fade. If there are none to spare, everybody who isn't speaking is faded out.
+- Somebody who is speaking or has paused is faded out only when another is speaking and wants a place. Only established speech can interrupt somebody who is speaking.
+- A chair who has the floor keeps it for as long as they're speaking.
+- A chair who is speaking, and whose speech is established, waits for a place only while somebody is fading out, or while speaking chairs have every place. Meanwhile nobody but a chair starts a turn. That sets no limit on the wait, since one fade can be reversed and another begun.
+
+Calls:
+
+- Only `set_chair` makes somebody a chair, and only that or a leave ends it. It's refused exactly when the id hasn't joined. Saying it twice changes nothing, and earlier speech still counts.
+- Options are accepted exactly when they're within the limits in the table above, and a refusal names one that isn't. Nothing checks that `buffer_ms` has room for your packets. The frame, the allowance, the buffer, the fade and the lead-in are the sizes that were asked for.
+- A refused call changes nothing, and no call panics. The process still ends if memory runs out, or if a plain C call is given a time that's out of range (see below).
 
 ## What's only tested
 
