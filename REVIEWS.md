@@ -45,3 +45,55 @@ I tried these gaps, which README.md or NOTES.md names or allows. Each could hurt
 4. **Is a short "let's move on" meant to be heard?** If it lasts 0.7 s, C gets the floor for its last 140 ms, and any lead-in. If it lasts 0.5 s, nothing is heard.
 5. **Should one late packet end a turn?** With no lead-in, a chair who missed one frame in mid-word lost the only place to a co-host, and went unheard for as long as the co-host talked. The same happens between two equal voices who aren't chairs. It follows from the second open question, and from the rule on missed frames.
 6. **Should a fade that makes room for a chair be reversible?** With two places and `fade_ms` 1,000, two speakers who each talked for 750 ms of every 1.4 s, by turns, kept a talking chair out for 23 s. With random pauses, the worst of 200 waits was 5.4 s at that fade, 1.1 s at 300 ms, and 0.56 s at the default.
+
+## 2027-01-08, a second look
+
+I tried what the first review didn't: other voices, uneven arrival, and the C++ boundary. Again I called the built library from C++, with made-up audio only, so the rates below may differ for real voices. I found two more bugs, both in telling speech from noise. The code is as it was, so the two above stand.
+
+These went as they should:
+- Voices of 110 and 200 Hz with their own typing, hum, hiss or a room's echo, up to as loud as the voice.
+- Two hours of steady broadband noise, and uneven keys over mains hum. Neither took a place.
+- Eight hours of meeting, with a join and a leave in every frame, and frames freed on other threads. Memory stayed under 9 MB. Nor did it grow with a new thread for each frame, or over 200,000 mixers.
+- The largest ids, buffer, allowance and fade, an empty push, a global mixer, floating-point traps, and 1,000 people heard at once.
+
+The setup below is the first review's: the defaults with `max_speakers` 1, and frames from 0.
+
+### Bug 3: a deep voice loses the floor in mid-sentence to a far fainter one, even as a chair
+
+**Input.** At 8 kHz, A sends the tests' own `signals.vowels(30_000, 70.0, (730.0, 1090.0))`, which I wrote out in C++. That's four even syllables a second with no pause, each falling from 77 to 70 Hz, at about −26 dBFS. From frame 300, D sends `sounds::talk` at 170 Hz times 1,136, which is −40 dBFS.
+
+**Right answer.** A keeps the floor for all 30 s, as the same voice does at 110 Hz. A never pauses, and is much the louder. If A is a chair, rule 11 and the ticket say so too. NOTES.md lets a first syllable be missed, and neither it nor README.md names a lowest pitch. A comment in speech.stet gives about 67 Hz.
+
+**What it did.** In frame 377, A leaves the floor and D takes it. A isn't heard again in the 26 s that are left. As a chair, A is cut off 20 times, for up to 550 ms. All three of the tests' vowels lost the floor at every pitch from 66 to 73 Hz, when I tried them at 48 kHz.
+
+It reaches higher in a more lifelike voice, with three formants and syllables of uneven length, level and pitch. I made 100 turns of 10 s at each pitch, at −20 dBFS, with no gap over 90 ms. D talked over the last 7 s.
+
+| Pitch | Turns lost to D | With no rival, unheard for over 500 ms at the start |
+|-|-|-|
+| 70 Hz | 100 | 43 |
+| 75 Hz | 100 | 22 |
+| 80 Hz | 98 | 3 |
+| 85 Hz | 35 | 0 |
+| 90 to 200 Hz | 3 to 19 | 0 |
+
+At worst a lone voice is never heard. At 48 kHz, 8,000 × |sin(4πt)| × (2 × frac(74 × (t + 0.005 sin(4πt))) − 1) is `sounds::talk` as a sawtooth, and got no place in 30 s. That takes just 74 Hz: at 73.9 Hz it waited for a second.
+
+### Bug 4: at 44.1 kHz, a steady pure whine holds a place for good
+
+**Input.** With `sample_rate` 44,100, the chair C sends 6,000 × sin(2π × 4,002 × t) for 30 s from frame 0. A talks from frame 300.
+
+**Right answer.** C never gets the floor, as at 48 kHz, and A is heard from about frame 304. The tone never changes, and by NOTES.md even a held note loses the floor.
+
+**What it did.** C takes the floor in frame 13 and never leaves it, so A is never heard. If C isn't a chair, the whine is played to everybody until A gets the floor, in frame 357.
+
+The harm is bug 2's, but this needs no harmonics, and depends on the sample rate. It's rare: of the whole pitches from 40 to 12,000 Hz, 70 did it, in narrow bands near 4, 6, 8, 10 and 12 kHz. This one didn't at half the level. None did at 8, 16 or 48 kHz, and a coarser sweep found some at 11.025 and 22.05 kHz.
+
+### More for the owner to decide
+
+README.md or NOTES.md allows each of these, but a user would notice it.
+
+7. **Should one person's stall use up another's allowance?** X stalls after frame 99. A starts sending 39 ms into the wait for frame 100, and sends every 10 ms. Three seconds later, one packet of A's is 2 ms late. A loses the floor to a waiting rival, and doesn't get it back, with `lead_in_ms` 0 or 200. Without X's stall, A keeps it. NOTES.md says only that the meeting can stay late. No stall is needed: twelve people started a second apart, with three places and under 30 ms of jitter, and a talker dropped out in 12 of 40 meetings. With a lead-in of 200 ms, none did.
+8. **Should the README still say to push "concealment or nothing" for a lost packet?** With nothing pushed for one 20 ms packet in 50, a lone talker left the floor 19 times in a minute, or 18 with a lead-in. With a rival waiting, the turn was lost for good within 6 s. With the packets filled in, the lone talker never left it.
+9. **Should a slow clock cost a turn?** A steady talker whose clock was 100 ppm slow, on a perfect network, left the floor for 50 ms after 500 s. As in question 5, a rival could then take it.
+10. **Should a server that has fallen behind still pull after each push?** One that froze for 300 ms, and then worked through its packets that way, got 340 ms of silence and a notice that the talker had left, though it had all of the audio. The README doesn't say to push a backlog first.
+11. **Should a lead-in cost the end of the last word?** With a microphone that's never quiet and a rival waiting, a final 150 ms hiss, as in "six", had its last 60 ms faded or lost at `lead_in_ms` 200, and all of it at 300.
