@@ -1,85 +1,8 @@
 // Tests how a chair gets and keeps the floor. C is the chair, and B listens.
 
-import ./mixer { Mixer }
 import ./options { Options }
 import ./signals { hum, silence, talk, together, typing, uneven_typing }
-
-const names = ["A", "B", "C", "D", "E"]
-const a: u64 = 0
-const b: u64 = 1
-const c: u64 = 2
-const d: u64 = 3
-const e: u64 = 4
-
-const rate = 48_000
-const frame_size = 480
-const one_place = Options { max_speakers: 1 }
-
-// A meeting, with everybody's whole input and a record of the frames so far. They're numbered from
-// 0. Somebody whose input has run out sends silence.
-type Standup {
-  mixer: Mixer,
-  inputs: Map<u64, List<i16>>,
-  senders: List<u64> = [],
-  heard: List<i16> = [],
-  notices: List<(Int, Text)> = [],
-}
-
-fn Standup.new(
-  take inputs: List<(u64, List<i16>)>,
-  options: Options = one_place,
-  chairs: [u64] = [c],
-) -> Standup {
-  var call = Standup { mixer: Mixer(options, 0s), inputs: Map.of_pairs(inputs) }
-  for id in [a, b, c, d, e] { call.join(id) }
-  for id in chairs { call.mixer.set_chair(id, true) }
-  call
-}
-
-fn Standup.join(edit self, id: u64) {
-  @mixer.join(id)
-  @senders.push(id)
-}
-
-fn Standup.leave(edit self, id: u64) {
-  @mixer.leave(id)
-  @senders.retain(other => other != id)
-}
-
-// Pulls the frames before `end`, while every sender supplies each on time.
-fn Standup.until(take self, end: Int) -> Standup {
-  for number in @heard.size / frame_size..end {
-    for id in @senders {
-      input = @inputs.get(id)?.slice(number * frame_size, (number + 1) * frame_size)
-      expect @mixer.push(id, input else silence(10, rate)) == 0
-    }
-
-    frame = @mixer.pull(@mixer.ready_at()) else panic("a frame is ready at the time that was given")
-    for mix in frame.mixes.filter(mix => mix.listener == b) { @heard += mix.samples }
-    for notice in frame.notices {
-      verb = if notice.change is :took_floor { "took" } else { "left" }
-      @notices.push((number, "{names[Int(notice.speaker)]} {verb}"))
-    }
-  }
-
-  self
-}
-
-fn frames(sound: [i16], start: Int, end: Int) -> [i16] {
-  sound[start * frame_size..end * frame_size]
-}
-
-// Talk in the frames from `start` to before `end`. Its level is an RMS, which is 10.8 dB below its
-// peak.
-fn talks(start: Int, end: Int = 800, dbfs: F64 = -20.0, pitch: F64 = 140.0) -> List<i16> {
-  peak = 32_768.0 * F64(10).pow((dbfs + 10.8) / 20.0)
-  silence(10 * start, rate) + talk(10 * (end - start), peak, pitch, rate)
-}
-
-// The frame in which a voice takes a free place.
-fn unopposed(take voice: List<i16>) -> Int {
-  Standup([(c, voice)], chairs: []).until(300).notices[0].0
-}
+import ./standup { Standup, a, c, d, e, frames, one_place, rate, talks, unopposed, widened }
 
 // Whether `heard` is `sound`, with a gain that moves evenly from one level to another.
 fn is_faded(heard: [i16], sound: [i16], from: Int, to: Int) -> Bool {
@@ -160,9 +83,6 @@ test "a chair who goes on after a pause breaks in again without another half sec
   t = unopposed(talks(250, 300))
   expect call.notices[3..] == [(t + 2, "A left"), (t + 2, "C took")]
 }
-
-// Brings an 8 kHz sound up to the meeting's rate.
-fn widened(sound: [i16]) -> List<i16> { sound.flat_map(sample => List.filled(rate / 8000, sample)) }
 
 test "a chair's typing, hum or single word doesn't break in" {
   noise = match each(0..4) {
