@@ -66,6 +66,25 @@ pub fn Standup.until(take self, end: Int) -> Standup {
   self
 }
 
+// The same, but one sender's frames are lost, and nothing is pushed for them.
+pub fn Standup.losing(take self, id: u64, end: Int) -> Standup {
+  @senders.retain(other => other != id)
+  var call = @until(end)
+  call.senders.push(id)
+  call
+}
+
+// The same, but those frames all come just before the next one.
+pub fn Standup.delaying(take self, id: u64, end: Int) -> Standup {
+  late = copy @inputs[id][@heard.size..end * @frame_size]
+  var call = @losing(id, end)
+  expect call.mixer.push(id, late) == 0
+  call
+}
+
+// The notices, without their frames.
+pub fn Standup.story(self) -> List<Text> { @notices.map(notice => notice.1) }
+
 // These are frames of the default size.
 pub fn frames(sound: [i16], start: Int, end: Int) -> [i16] {
   sound[start * rate / 100..end * rate / 100]
