@@ -111,12 +111,17 @@ spec fn Mixer.quiet_time(self, id: ParticipantId) -> Duration {
   if @streams.get(id) is some(stream) { stream.quiet_time } else { 0s }
 }
 
+// It takes sound to get a place, but not to keep one.
+spec fn Mixer.will_bid(self, id: ParticipantId) -> Bool { @has_frame(id) or @floor.has_seat(id) }
+
+// What the detector will make of the next frame, for those who could have a place in it.
 spec fn Mixer.next_activity(self, id: ParticipantId) -> Activity {
-  if @streams.get(id) is some(stream) { stream.next_activity(@plan) } else { :silent }
+  stream = @streams.get(id) else return :silent
+  if @will_bid(id) { stream.next_detector(@plan).activity() } else { :silent }
 }
 
 spec fn Mixer.will_be_established(self, id: ParticipantId) -> Bool {
-  @streams.get(id) is some(stream) and stream.will_be_established(@plan)
+  @streams.get(id) is some(stream) and stream.next_detector(@plan).is_established
 }
 
 spec fn Mixer.is_speaking_chair(self, id: ParticipantId) -> Bool {
@@ -160,6 +165,7 @@ spec fn Mixer.others_are_quiet(self, id: ParticipantId) -> Bool {
 // What a seat should add to sample `i` of a listener's next mix.
 spec fn Mixer.share(self, seat: Seat, listener: ParticipantId, i: Int) -> Int {
   if seat.speaker == listener or @is_muted(seat.speaker) { return 0 }
+  if not @will_have_sound(seat.speaker) { return 0 }
   faded(@unplayed(seat.speaker).get(i) else 0, seat.fade, i)
 }
 
@@ -373,12 +379,12 @@ export fn Mixer.pull(edit self, now: Duration) -> Frame? {
     }
   }
 
-  // A gain starts at zero and never jumps, and nobody with anything to play is cut off without a
-  // fade. `fade_ends_in_time` carries this over a run of frames.
+  // A gain starts at zero and never jumps, and nobody is cut off without a fade, even in a
+  // stall. `fade_ends_in_time` carries this over a run of frames.
   claim if result is not none { fades_continue(old @floor, @floor) }
   claim if result is some(frame) {
     every id: ParticipantId {
-      if (old self).will_have_sound(id) and (old @floor).gain(id) > 0 { frame.speakers.has(id) }
+      if (old @floor).gain(id) > 0 { frame.speakers.has(id) }
     }
   }
 

@@ -3,7 +3,7 @@
 import ./inbox { Inbox }
 import ./lead_in { LeadIn }
 import ./options { Plan }
-import ./speech { Activity, Detector }
+import ./speech { Detector }
 
 // This much of every pause is played, so that words don't run together.
 const shortest_pause = 60ms
@@ -93,18 +93,9 @@ pub spec fn Stream.will_have_sound(self, plan: Plan) -> Bool {
 }
 
 // The detector hears the frame that goes by, and never the lead-in.
-spec fn Stream.next_detector(self, plan: Plan) -> Detector {
+pub spec fn Stream.next_detector(self, plan: Plan) -> Detector {
   if @inbox.contents().size < plan.frame_size { return @detector.after_stalling(plan.frame_time) }
   @detector.after_hearing(@inbox.contents()[..plan.frame_size])
-}
-
-// What the detector will make of the next frame. With nothing to play, there's nothing to hear.
-pub spec fn Stream.next_activity(self, plan: Plan) -> Activity {
-  if @will_have_sound(plan) { @next_detector(plan).activity() } else { :silent }
-}
-
-pub spec fn Stream.will_be_established(self, plan: Plan) -> Bool {
-  @will_have_sound(plan) and @next_detector(plan).is_established
 }
 
 // Whether a frame that's missed has been marked as a gap, and nothing else has been lost.
@@ -123,10 +114,8 @@ pub spec fn has_begun(before: Stream, after: Stream, plan: Plan) -> Bool {
 pub fn Stream.begin_frame(edit self, plan: Plan) {
   claim @is_flowing == (@inbox.contents().size >= plan.frame_size)
   claim has_begun(old self, self, plan)
-  claim if @will_have_sound(plan) {
-    @detector.activity() == (old self).next_activity(plan)
-      and @detector.is_established == (old self).will_be_established(plan)
-  }
+  claim @detector.activity() == (old self).next_detector(plan).activity()
+  claim @detector.is_established == (old self).next_detector(plan).is_established
 
   @is_flowing = @has_frame(plan)
   if @is_flowing {
