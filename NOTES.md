@@ -10,13 +10,14 @@
 3. While I'm connected I get the same number of samples as everybody else.
 4. Somebody else's stall delays my audio by no more than the allowance, however long or often they stall.
 5. I never hear more speakers at once than the limit, counting those who are fading.
-6. The notices tell me exactly who can be heard.
+6. The notices tell me exactly who has a place, even through a stall, and nobody else is ever heard.
 7. Typing and steady hum don't take the floor from somebody who is talking. The exceptions are keys that ring for long, and a hum that keeps cutting out or swells at a vowel's pitch. The first open question has a case where this doesn't hold yet.
 8. None of my samples is ever played twice, or out of order.
 9. While I have the floor, only quiet frames of mine are skipped, unless my buffer overflows.
 10. My lead-in never makes me later by more than `lead_in_ms`, and never delays anybody else.
 11. While I'm a chair and am speaking, nobody takes my place from me.
-12. A meeting that has never had a chair goes exactly as it did before there were chairs.
+12. The rules for chairs don't affect a meeting that has never had one.
+13. Missing frames costs me my place no sooner than a pause of that length would, give or take 20 ms.
 
 ## Other rules
 - Frames follow the caller's clock, and a push isn't told the time. A frame is due when its time has passed, and the allowance counts from then. Sending quickly never speeds the meeting up.
@@ -34,7 +35,8 @@
 - The floor is judged from the audio as it goes by, and not as it's played. A turn isn't lengthened for what's still unheard, so a late speaker who is interrupted loses that much.
 - A lead-in is one unbroken run of input. It stops short of anything that a turn has played or skipped, and never reaches back across a join, a mute, a missed frame or an overflow. It doesn't count against `buffer_ms`, or for whom a frame waits.
 - A speaker who misses a frame goes on being heard from the lead-in that they haven't made up, and its pauses are still skipped. An overflow in their turn drops only waiting samples, and none of that lead-in.
-- A speaker who is muted, leaves, or misses a frame with nothing left to play, loses the floor in the next frame, with a notice and no fade. If that id is back and earns the floor within that very frame, as it can when frames are long, there's no notice.
+- A speaker with nothing left to play keeps their place and adds silence, and any fade goes on meanwhile. They're heard again from the first frame that they supply, with no new fade or lead-in. Nobody gets a place in a frame that they miss.
+- A speaker who is muted or leaves loses the floor in the next frame, with a notice and no fade. If that id is back and earns the floor within that very frame, as it can when frames are long, there's no notice.
 - A stall counts as a pause in speech, even while a lead-in covers it. After a second of it, the floor has to be earned again, even in mid-word. Earning it takes 40 ms of voice with no missed frame.
 - Only somebody who supplied the last frame is waited for. So a newcomer, a muted person and one who has already stalled delay nobody.
 - Only whole frames are mixed. Part of one waits for the rest, and late samples are played late.

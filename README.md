@@ -59,6 +59,8 @@ There are also `leave`, `mute` and `unmute`. Any thread may call a `meeting::Mix
 | `lead_in_ms` | 0 | From 0 to 300, and **200 is recommended**. How far back a turn is heard from. At 0 there's no lead-in, and a speaker never catches up during a turn |
 | `quiet_level` | 128 | From 0 to 32,767. A frame is quiet if no sample in it is beyond plus or minus this |
 
+A speaker who misses frames keeps their place as through a pause, with no notice. They give way to anybody who is speaking after 300 ms without speech, and otherwise leave after a second. They're heard again from the first frame that they supply, and late samples are played late.
+
 For a lost packet, push the decoder's concealment or nothing. A hum that comes back after zeros sounds like a new syllable.
 
 Fifteen minutes of twelve people all talking takes about 0.8 s of one core. A thousand people take about 8% of a core. A lead-in adds less than a tenth to either.
@@ -83,15 +85,15 @@ A chair who has the floor and is speaking never gives way, even to another chair
 
 These rules hold for any samples and any order of calls.
 
-**The proofs stop at the speech detector.** It decides who is *speaking*, who has *paused*, who is *silent*, and whose speech is *established*, which takes half a second, counting the gaps between words. Nothing proves that it's right, and it does take some noise for speech: see the next section and [REVIEWS.md](REVIEWS.md). Somebody who misses a frame, with no lead-in left to play, counts as silent in that frame, even in mid-word.
+**The proofs stop at the speech detector.** It decides who is *speaking*, who has *paused*, who is *silent*, and whose speech is *established*, which takes half a second, counting the gaps between words. Nothing proves that it's right, and it does take some noise for speech: see the next section and [REVIEWS.md](REVIEWS.md). A speaker who misses a frame is still judged by it. Somebody with no place counts as silent in a frame that they miss.
 
 What you hear:
 
-- A mix is exactly the sum of the other speakers' faded samples, clipped to 16 bits. The listener's own samples are never in it.
+- A mix is exactly the sum of the other speakers' faded samples, clipped to 16 bits. The listener's own samples are never in it, and a speaker with nothing to play adds silence.
 - A muted participant adds nothing to any mix, and stays muted until they're unmuted or leave. None of their samples are kept for later, even as a lead-in.
 - Every frame has one mix for each connected participant, and every mix is one frame long.
 - No frame has more than `max_speakers` voices, counting those that are fading.
-- A speaker fades in from zero, and their volume never jumps. A fade that isn't reversed ends within `fade_ms`, and is as gentle as that allows. Only a mute, a leave or a missed frame with nothing left to play cuts a speaker off without a fade.
+- A speaker fades in from zero, and their volume never jumps. A fade that isn't reversed ends within `fade_ms`, and is as gentle as that allows. Only a mute or a leave cuts a speaker off without a fade.
 - There's one notice for each id that has taken or left the floor since the frame before. There are no others, and those who left come first.
 
 When you hear it:
@@ -121,7 +123,7 @@ Calls:
 - Telling speech from noise, and so that anybody is heard, and how long a pause may last. The tests use made-up voices, hum that starts, beats or rumbles, and even and uneven keys, so try it on your own recordings.
 - That a lead-in is long enough to reach a turn's first sound.
 - Which of several rivals wins a place, which holder loses it, and that a stronger speaker does get to interrupt. That includes who gives way to a chair, and how soon.
-- That a meeting with no chair goes as it did before there were chairs.
+- That the rules for chairs don't affect a meeting with none.
 - That the detector hears each sample once, even in a pause that's skipped, starts afresh after a mute or a leave, and forgets a syllable after a long stall.
 - The C++ wrapper and its lock. Its tests also check the rules on echo, muting, sizes, delay and notices on the built library, in random meetings with and without a lead-in and chairs.
 

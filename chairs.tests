@@ -149,6 +149,6 @@ test "a chair who is muted or stalls loses the floor as anybody does" {
   var call = Standup([(c, voice), (a, talks(100))], options, each([c].list(), [])).until(200)
   if is_muted { call.mixer.mute(c) } else { call.senders.retain(id => id != c) }
 
-  end = if is_muted { 200 } else { 200 + late }
+  end = if is_muted { 200 } else { 231 }
   expect call.until(300).notices[1..] == [(end, "C left"), (end, "A took")]
 }

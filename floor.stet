@@ -124,6 +124,10 @@ pub fn Floor.new(max_speakers: u32, frame_size: FrameSize, fade_step: FadeStep) 
 
 pub fn Floor.speakers(self) -> List<ParticipantId> { @seats.map(seat => seat.speaker) }
 
+pub fn Floor.is_seated(self, speaker: ParticipantId) -> Bool {
+  @seats.any(seat => seat.speaker == speaker)
+}
+
 // Takes a speaker's seat away with no fade.
 pub fn Floor.remove(edit self, speaker: ParticipantId) {
   claim @seats == (old @seats).filter(seat => seat.speaker != speaker)
@@ -246,7 +250,7 @@ fn Floor.admit(edit self, chosen: [Bid]) {
   }
 
   for bid in chosen {
-    if @seats.size < @max_speakers and not @seats.any(seat => seat.speaker == bid.speaker) {
+    if @seats.size < @max_speakers and not @is_seated(bid.speaker) {
       @seats.push(Seat { speaker: bid.speaker, fade: Fade { start: 0, step: @fade_step } })
     }
   }

@@ -389,19 +389,25 @@ export fn Mixer.pull(edit self, now: Duration) -> Frame? {
   }
 
   // Samples only leave a stream, oldest first. Those that were played have left, so none is
-  // repeated, and any others that a speaker loses are quiet.
+  // repeated, and any others that a speaker loses are quiet. Part of a frame waits for the rest.
   claim every id: ParticipantId { is_tail(@waiting(id), (old self).waiting(id)) }
   claim every id: ParticipantId { is_tail(@unplayed(id), (old self).unplayed(id)) }
   claim if result is some(frame) {
     every id in frame.speakers {
-      skips_only_quiet((old self).unplayed(id), @unplayed(id), @plan)
+      if (old self).will_have_sound(id) {
+        skips_only_quiet((old self).unplayed(id), @unplayed(id), @plan)
+      } else {
+        @waiting(id) == (old self).waiting(id)
+      }
     }
   }
 
   // With a `lead_in_ms` of 0, a speaker's aren't skipped at all.
   claim if result is some(frame) and not @plan.skips_pauses {
     every id in frame.speakers {
-      @unplayed(id).size == (old self).unplayed(id).size - @plan.frame_size
+      if (old self).will_have_sound(id) {
+        @unplayed(id).size == (old self).unplayed(id).size - @plan.frame_size
+      }
     }
   }
 
@@ -453,14 +459,22 @@ export fn Mixer.pull(edit self, now: Duration) -> Frame? {
   @begin_frame()
   bids = @bids()
   prove count_speaking(bids) == (old self).speaking_count()
+  prove every bid in bids {
+    bid.activity == (old self).next_activity(bid.speaker)
+      and bid.is_established == (old self).will_be_established(bid.speaker)
+      and bid.is_chair == (old self).is_chair(bid.speaker)
+  }
 
   @floor.advance(bids)
   mixes = @mixes()
 
   // Scoring changed no input, so the mixes are of the samples that were unplayed at the call.
   prove every seat in @floor.seats {
-    @unplayed(seat.speaker) == (old self).unplayed(seat.speaker)
+    @will_have_sound(seat.speaker) == (old self).will_have_sound(seat.speaker)
       and @is_muted(seat.speaker) == (old self).is_muted(seat.speaker)
+      and if @will_have_sound(seat.speaker) {
+        @unplayed(seat.speaker) == (old self).unplayed(seat.speaker)
+      }
   }
 
   prove every mix in mixes {
@@ -492,6 +506,7 @@ fn Mixer.begin_frame(edit self) {
       and @time_behind(id) == (old self).time_behind(id)
       and @is_flowing(id) == (old self).has_frame(id)
       and @will_have_sound(id) == (old self).will_have_sound(id)
+      and @will_bid(id) == (old self).will_bid(id)
   }
 
   claim every id: ParticipantId {
@@ -505,7 +520,7 @@ fn Mixer.begin_frame(edit self) {
   }
 
   claim every id: ParticipantId {
-    if @streams.get(id) is some(stream) and stream.will_have_sound(@plan) {
+    if @streams.get(id) is some(stream) and @will_bid(id) {
       stream.detector.activity() == (old self).next_activity(id)
         and stream.detector.is_established == (old self).will_be_established(id)
     }
@@ -515,8 +530,7 @@ fn Mixer.begin_frame(edit self) {
 }
 
 fn Mixer.bids(self) -> List<Bid> {
-  proved require @gaps_are_marked()
-  claim every id: ParticipantId { @will_have_sound(id) == result.any(bid => bid.speaker == id) }
+  claim every id: ParticipantId { @will_bid(id) == result.any(bid => bid.speaker == id) }
   claim result.all_distinct(bid => bid.speaker)
   claim every bid in result {
     @streams.get(bid.speaker) is some(stream)
@@ -526,13 +540,11 @@ fn Mixer.bids(self) -> List<Bid> {
   }
 
   claim count_speaking(result) == @streams.keys().count(id => {
-    @will_have_sound(id)
-      and @streams.get(id) is some(stream)
-      and stream.detector.activity() is :speaking
+    @will_bid(id) and @streams.get(id) is some(stream) and stream.detector.activity() is :speaking
   })
 
   @streams.filter_map((speaker, stream) => {
-    if not stream.can_play(@plan) { return none }
+    if not stream.has_frame(@plan) and not @floor.is_seated(speaker) { return none }
     Bid {
       speaker,
       activity: stream.detector.activity(),
@@ -544,7 +556,7 @@ fn Mixer.bids(self) -> List<Bid> {
 }
 
 fn Mixer.mixes(self) -> List<Mix> {
-  proved require every seat in @floor.seats { @will_have_sound(seat.speaker) }
+  proved require @gaps_are_marked()
   claim result.map(mix => mix.listener) == @streams.keys()
   claim every mix in result { mix.samples.size == @plan.frame_size }
   claim every mix in result {
@@ -554,14 +566,18 @@ fn Mixer.mixes(self) -> List<Mix> {
   }
 
   voices = @floor.seats.map(seat => {
-    input = @streams[seat.speaker].frame_to_play(@plan)
-    Voice { speaker: seat.speaker, samples: seat.fade.apply(input, @plan.frame_size) }
+    Voice { speaker: seat.speaker, samples: @streams[seat.speaker].faded_frame(seat.fade, @plan) }
   })
 
   prove every k, seat in @floor.seats {
     every i in 0..@plan.frame_size {
       not @is_muted(seat.speaker)
-        and voices[k].at(i) == faded(@unplayed(seat.speaker).get(i) else 0, seat.fade, i)
+        and voices[k].at(i)
+          == if @will_have_sound(seat.speaker) {
+            faded(@unplayed(seat.speaker).get(i) else 0, seat.fade, i)
+          } else {
+            0
+          }
     }
   }
 
@@ -569,7 +585,7 @@ fn Mixer.mixes(self) -> List<Mix> {
 }
 
 fn Mixer.end_frame(edit self, speakers: [ParticipantId]) {
-  proved require @gaps_are_marked() and every id in speakers { @will_have_sound(id) }
+  proved require @gaps_are_marked()
   claim every id: ParticipantId { is_tail(@unplayed(id), (old self).unplayed(id)) }
   claim every id in speakers {
     skips_only_quiet((old self).unplayed(id), @unplayed(id), @plan)

@@ -182,14 +182,15 @@ test "a speaker is heard again straight after a stall" {
   voice = talk(600)
   _ = mixer.play([voice[..2400].list()])
   expect heard_by(mixer.pull_all(400ms), 1) == silence(100)
-  expect heard_by(mixer.play([voice[2400..].list()]), 1)[160..] == voice[2560..]
+  expect heard_by(mixer.play([voice[2400..].list()]), 1) == voice[2400..]
 }
 
 test "a speaker who finished before a stall doesn't get the floor back by typing" {
   var mixer = meeting(2)
   _ = mixer.play([talk(500) + silence(50)])
   _ = mixer.pull_all(1s)
-  expect heard_by(mixer.play([typing(500)]), 1) == silence(500)
+  frames = mixer.play([typing(1520)])
+  expect notices_in(frames) == ["0 left_floor"] and heard_by(frames[52..], 1) == silence(1000)
 }
 
 test "a speaker whose line dropped in mid-word doesn't get the floor back by typing" {
@@ -294,18 +295,18 @@ test "the notices follow the floor as it's handed on" {
   expect frames[85].speakers == [1]
 }
 
-type Exit = leave | mute | stall
-
-test "there's a notice when a speaker leaves, is muted or stalls" {
+test "there's a notice when a speaker leaves or is muted" {
   var mixer = meeting(1)
   _ = mixer.play([talk(250)])
-  match each(Exit.all) {
-    :leave => mixer.leave(0)
-    :mute => mixer.mute(0)
-    :stall => {}
-  }
-
+  if each(true, false) { mixer.leave(0) } else { mixer.mute(0) }
   expect notices_in(mixer.pull_all(300ms)[..1]) == ["0 left_floor"]
+}
+
+test "there's no notice of a stall until it has lasted a second" {
+  var mixer = meeting(1)
+  _ = mixer.play([talk(120)])
+  frames = mixer.pull_all(3s)
+  expect notices_in(frames) == ["0 left_floor"] and frames[102].notices.size == 1
 }
 
 fn Mixer.backlog_ms(self, id: ParticipantId) -> Int { @streams[id].inbox.waiting().size / 8 }

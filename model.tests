@@ -59,7 +59,7 @@ fn Person.bid(edit self, speaker: u64) -> Bid? {
   } else {
     @detector.stall(1ms * @options.frame_ms)
     @run += 1
-    if not @has_floor or @next == @past.size { return none }
+    if not @has_floor { return none }
   }
 
   (score, is_established) = (@detector.score, @detector.is_established)
@@ -72,6 +72,8 @@ fn Person.play(edit self) -> List<i16> {
     while @next < earliest or @past[@next].run != @run { @next += 1 }
     @quiet_frames = 0
   }
+
+  if @next == @past.size { return silence(@options.frame_ms) }
 
   @next += 1
   samples = @past[@next - 1].samples

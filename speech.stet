@@ -26,6 +26,7 @@ const analysis_rate = 4000
 const block_size = 40
 const block_time = 10ms
 const window_size = 2 * block_size
+const window_time = block_time * 2
 
 // Voices are pitched from about 67 to 400 Hz. A higher one also repeats at a multiple of its
 // period.
@@ -77,6 +78,9 @@ pub type Detector {
   // start is taken as the background at once.
   powers: [F32; background_blocks] = [F32.infinity(); background_blocks],
 
+  // How long it's been since there were any samples.
+  stall_time: Duration = 0s,
+
   voiced_blocks: Size = 0,
   since_speech: Duration = longest_pause,
   pub readonly score: Score = 0,
@@ -100,6 +104,7 @@ pub fn Detector.activity(self) -> Activity {
 
 // Takes in the stream's next samples.
 pub fn Detector.hear(edit self, samples: [i16]) {
+  @stall_time = 0s
   var phase = @phase, sum = @sum, count = @count
   for sample in samples {
     (phase, sum, count) = (phase + analysis_rate, sum + sample, count + 1)
@@ -112,7 +117,7 @@ pub fn Detector.hear(edit self, samples: [i16]) {
   (@phase, @sum, @count) = (phase, sum, count)
 }
 
-// The same, for claims, which can't edit a value.
+// The same, on a copy.
 pub fn Detector.after_hearing(self, samples: [i16]) -> Detector {
   var detector = self
   detector.hear(samples)
@@ -122,13 +127,20 @@ pub fn Detector.after_hearing(self, samples: [i16]) -> Detector {
 // Lets time pass without samples. A stall isn't passed to `hear` as zeros, because a hum would
 // stand out from those when it came back.
 pub fn Detector.stall(edit self, time: Duration) {
+  // A pause is timed from the last window that has enough speech in it, and so is a stall.
+  if @stall_time == 0s and @voiced_blocks > 0 {
+    zeros = List.filled((@sample_rate * window_size).ceil_div(analysis_rate), i16(0))
+    @since_speech = @after_hearing(zeros).since_speech - window_time
+  }
+
+  @stall_time += time
   @pass_time(time)
 
   // A syllable can go on after a short stall, but not once its turn is over.
   if @activity() is :silent { @voiced_blocks = 0 }
 }
 
-// The same, for claims.
+// The same, for claims, which can't edit a value.
 pub fn Detector.after_stalling(self, time: Duration) -> Detector {
   var detector = self
   detector.stall(time)

@@ -90,6 +90,40 @@ test "a hum that comes back after a stall isn't speech" {
   expect detector.activity() == :silent
 }
 
+type VoicePitch = Int where 70 <= it <= 400
+
+// Counts from the start of a gap, which is a stall or else silence, to when a speaker's activity
+// first becomes `wanted`.
+fn ms_until(wanted: Activity, voice: [i16], start: Int, end: Int, is_stall: Bool) -> Int {
+  var detector = after(voice[..8 * start])
+  for ms in start..voice.size / 8 {
+    if ms >= end {
+      detector.hear(voice.chunk(ms, 8))
+    } else if is_stall {
+      detector.stall(1ms)
+    } else {
+      detector.hear(silence(1))
+    }
+
+    if detector.activity() == wanted { return ms - start }
+  }
+
+  voice.size / 8 - start
+}
+
+test "a stall ends speech no sooner than a pause would, give or take 20 ms" (
+  pitch: VoicePitch,
+  cut: u8,
+  length: u8,
+) {
+  voice = talk(2400, pitch: F64(pitch))
+  (wanted, shortest) = each((Activity.pausing, 1), (:pausing, 150), (:silent, 850))
+  start = 600 + Int(cut)
+  end = start + shortest + Int(length)
+  expect ms_until(wanted, voice, start, end, is_stall: true)
+    >= ms_until(wanted, voice, start, end + 20, is_stall: false) - 20
+}
+
 test "a voice is heard over hum or typing" {
   noise = each(hum(2000, 2000.0), typing(2000, 8000.0, 6.0))
   expect after(together(talk(2000), noise)).activity() == :speaking

@@ -3,6 +3,7 @@
 import ./inbox { Inbox }
 import ./lead_in { LeadIn }
 import ./options { Plan }
+import ./sound { Fade }
 import ./speech { Detector }
 
 // This much of every pause is played, so that words don't run together.
@@ -21,7 +22,7 @@ pub type Stream {
   // How long more samples have been waiting than the allowance explains.
   pub readonly time_behind: Duration = 0s,
 
-  // Whether the stream was heard in the last frame.
+  // Whether the stream had a place in the last frame.
   pub readonly has_floor: Bool = false,
 
   // With the floor, this is played before the inbox. Without it, it's where a turn would start.
@@ -72,14 +73,20 @@ pub fn Stream.has_frame(self, plan: Plan) -> Bool { @inbox.waiting().size >= pla
 
 fn Stream.has_lead_in(self, plan: Plan) -> Bool { @lead_in.samples().size >= plan.frame_size }
 
-pub fn Stream.can_play(self, plan: Plan) -> Bool { @has_lead_in(plan) or @has_frame(plan) }
+fn Stream.can_play(self, plan: Plan) -> Bool { @has_lead_in(plan) or @has_frame(plan) }
 
-pub fn Stream.frame_to_play(self, plan: Plan) -> [i16] {
+fn Stream.frame_to_play(self, plan: Plan) -> [i16] {
   require @can_play(plan)
   claim if @fits(plan) { result == @unplayed()[..plan.frame_size] }
 
   source = if @has_lead_in(plan) { @lead_in.samples() } else { @inbox.waiting() }
   source[..plan.frame_size]
+}
+
+// What a speaker adds to the mix, which is silence if they have nothing to play.
+pub fn Stream.faded_frame(self, fade: Fade, plan: Plan) -> List<i16> {
+  if not @can_play(plan) { return List.filled(plan.frame_size, i16(0)) }
+  fade.apply(@frame_to_play(plan), plan.frame_size)
 }
 
 // Only a flowing stream is waited for, so a long stall holds the meeting up just once.
@@ -161,8 +168,14 @@ spec fn has_gone_unheard(before: Stream, after: Stream, plan: Plan, is_overdue: 
 }
 
 // With the floor, one frame is played. Once 60 ms of a pause has been, quiet frames are skipped
-// until the pause ends or the stream is no longer behind.
+// until the pause ends or the stream is no longer behind. With no frame to play, nothing is lost.
 spec fn has_played(before: Stream, after: Stream, plan: Plan, is_overdue: Bool) -> Bool {
+  if not before.will_have_sound(plan) {
+    return after.inbox.contents() == before.inbox.contents()
+      and after.lead_in.contents().size == 0
+      and after.quiet_time == before.quiet_time
+  }
+
   waiting = before.inbox.contents().size
   used = if waiting >= plan.frame_size { plan.frame_size } else { 0 }
   to_make_up = before.lead_in.contents().size + used - plan.frame_size
@@ -181,15 +194,16 @@ spec fn has_played(before: Stream, after: Stream, plan: Plan, is_overdue: Bool) 
     and after.lead_in.size_after_gap() == min(unbroken, after.lead_in.contents().size)
 }
 
-// Whether `after` is shorter than `before` by its first frame, and otherwise only by quiet samples.
+// Whether `after` is shorter than `before` by its first frame, if it has one, and otherwise only by
+// quiet samples.
 pub spec fn skips_only_quiet(before: [i16], after: [i16], plan: Plan) -> Bool {
+  if before.size < plan.frame_size { return after.size == before.size }
   is_quiet(before, plan.frame_size, before.size - after.size, plan.quiet_level)
 }
 
 // Moves past the frame that was mixed. Part of a frame stays until the rest of it arrives.
 pub fn Stream.end_frame(edit self, plan: Plan, has_floor: Bool) {
   proved require @fits(plan) and (@has_frame(plan) or @lead_in.size_after_gap() == 0)
-  proved require if has_floor { @can_play(plan) }
   claim is_tail(@inbox.contents(), (old @inbox).contents())
   claim is_tail(@unplayed(), (old self).unplayed())
   claim if has_floor { skips_only_quiet((old self).unplayed(), @unplayed(), plan) }
@@ -219,9 +233,9 @@ fn Stream.is_behind(self, plan: Plan) -> Bool {
 }
 
 fn Stream.end_played_frame(edit self, plan: Plan) {
-  require @can_play(plan)
-
   @has_floor = true
+  if not @can_play(plan) { return }
+
   is_pause = plan.skips_pauses and starts_quiet(@frame_to_play(plan), plan)
   @quiet_time = if is_pause { @quiet_time + plan.frame_time } else { 0s }
   if @has_lead_in(plan) {

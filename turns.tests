@@ -190,7 +190,7 @@ test "a speaker who stalls is heard until their lead-in runs out, and holds just
   }
 
   expect frames(call.heard, 301, 330) == frames(call.input, 281, 301) + silence(90)
-  expect call.took_floor.size == 1 and call.left_floor == [321]
+  expect call.took_floor.size == 1 and call.left_floor == []
 }
 
 test "a stall that the lead-in covers can't be heard" {
@@ -289,10 +289,10 @@ test "after a long stall, a speaker catches up in the pauses until the allowance
   call.pull_until(341)
   call.play_until(900)
 
-  expect call.took_floor == [112, 341] and call.left_floor == [301]
+  expect call.took_floor == [112] and call.left_floor == []
   caught_up = call.spans([(301, 405), (420, 505), (520, 605), (614, 895)])
   played = if lead_in_ms == 0 { call.spans([(301, 859)]) } else { caught_up }
-  expect frames(call.heard, 341, 900) == faded_in(played)
+  expect frames(call.heard, 341, 900) == played
 }
 
 test "a speaker with large packets makes up their lead-in, and skips no more" {
