@@ -68,23 +68,24 @@ pub fn uneven_typing(ms: Int, seed: Int, decay: F64 = 0.01) -> List<i16> {
 
 // Four syllables a second, made as a throat makes them: by pulses that each ring at two formants.
 // In a low voice, each pulse is much like a key.
-pub fn vowels(ms: Int, pitch: F64, formants: (F64, F64)) -> List<i16> {
-  var phase = 1.0, sound = List.filled(8 * ms, 0.0)
+pub fn vowels(ms: Int, pitch: F64, formants: (F64, F64), rate: Int = 8000) -> List<i16> {
+  var phase = 1.0, sound = List.filled(rate * ms / 1000, 0.0)
   pulses = List.filled_by(sound.size, i => {
-    age = F64(i % 2000) / 8000.0
-    phase += pitch * (1.1 - 0.5 * age) / 8000.0
+    age = F64(i % (rate / 4)) / F64(rate)
+    phase += pitch * (1.1 - 0.5 * age) / F64(rate)
     if phase < 1.0 { return 0.0 }
     phase -= 1.0
     min(age / 0.03, (0.2 - age) / 0.05).clamp(0.0, 1.0)
   })
 
-  overlay(edit sound, 0, resonate(resonate(pulses, formants.0, 0.005), formants.1, 0.003), 8000.0)
+  voice = resonate(resonate(pulses, formants.0, 0.005, rate), formants.1, 0.003, rate)
+  overlay(edit sound, 0, voice, 8000.0)
   sound.map(to_sample)
 }
 
-fn resonate(input: [F64], pitch: F64, decay: F64) -> List<F64> {
-  damping = (-1.0 / (8000.0 * decay)).exp()
-  feedback = 2.0 * damping * (tau * pitch / 8000.0).cos()
+fn resonate(input: [F64], pitch: F64, decay: F64, rate: Int = 8000) -> List<F64> {
+  damping = (-1.0 / (F64(rate) * decay)).exp()
+  feedback = 2.0 * damping * (tau * pitch / F64(rate)).cos()
   var last = 0.0, before_last = 0.0
   input.map(value => {
     (last, before_last) = (value + feedback * last - damping * damping * before_last, last)
