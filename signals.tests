@@ -83,6 +83,30 @@ pub fn vowels(ms: Int, pitch: F64, formants: (F64, F64), rate: Int = 8000) -> Li
   sound.map(to_sample)
 }
 
+// The same, but each syllable has its own length, level, vowel and glide, within a tenth of
+// `pitch`. No gap is over 90 ms.
+pub fn uneven_vowels(ms: Int, pitch: F64, seed: Int) -> List<i16> {
+  var rng = random.new(seed), sound = List.filled(8 * ms, 0.0), start = 0
+  while start < sound.size {
+    size = rng.between(8 * 120, 8 * 280)
+    (first, last) = (pitch * (0.95 + 0.15 * rng.float()), pitch * (0.95 + 0.1 * rng.float()))
+    var phase = 1.0
+    pulses = List.filled_by(size, i => {
+      phase += (first + (last - first) * F64(i) / F64(size)) / 8000.0
+      if phase < 1.0 { return 0.0 }
+      phase -= 1.0
+      min(F64(i) / 240.0, F64(size - i) / 400.0).clamp(0.0, 1.0)
+    })
+
+    formants = [(730.0, 1090.0), (300.0, 870.0), (530.0, 1840.0), (570.0, 840.0)][rng.below(4)]
+    syllable = resonate(resonate(pulses, formants.0, 0.004), formants.1, 0.003)
+    overlay(edit sound, start, syllable, F64(rng.between(6000, 16_000)))
+    start += size + rng.between(8 * 20, 8 * 90)
+  }
+
+  sound.map(to_sample)
+}
+
 fn resonate(input: [F64], pitch: F64, decay: F64, rate: Int = 8000) -> List<F64> {
   damping = (-1.0 / (F64(rate) * decay)).exp()
   feedback = 2.0 * damping * (tau * pitch / F64(rate)).cos()

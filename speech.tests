@@ -1,5 +1,6 @@
 import ./signals {
-  breath, clink, hum, rumble, silence, talk, together, tone, typing, uneven_typing, vowels,
+  breath, clink, hum, rumble, silence, talk, together, tone, typing, uneven_typing, uneven_vowels,
+  vowels,
 }
 
 fn after(samples: [i16]) -> Detector {
@@ -47,6 +48,20 @@ test "a voice's own pulses aren't taken for keys" {
   expect after(voice).activity() == :speaking
 }
 
+type VoicePitch = Int where 70 <= it <= 400
+
+test "a voice from 70 Hz up is soon noticed, and is speaking for as long as it goes on" (
+  pitch: VoicePitch,
+  seed: u16,
+) {
+  voice = uneven_vowels(4000, F64(each(pitch, 70, 80)), seed)
+  var detector = after(silence(100) + voice[..8 * 120])
+  for block in voice[8 * 120..].chunks(80) {
+    expect detector.activity() == :speaking
+    detector.hear(block)
+  }
+}
+
 test "hum isn't speech, even with typing over it" {
   noise = hum(2000, pitch: each(50.0, 60.0, 100.0, 120.0))
   expect ms_until_speech(noise) is none
@@ -89,8 +104,6 @@ test "a hum that comes back after a stall isn't speech" {
   detector.hear(hum(300, pitch: 100.0))
   expect detector.activity() == :silent
 }
-
-type VoicePitch = Int where 70 <= it <= 400
 
 // Counts from the start of a gap, which is a stall or else silence, to when a speaker's activity
 // first becomes `wanted`.
