@@ -59,6 +59,8 @@ There are also `leave`, `mute` and `unmute`. Any thread may call a `meeting::Mix
 | `lead_in_ms` | 0 | From 0 to 300, and **200 is recommended**. How far back a turn is heard from. At 0 there's no lead-in, and a speaker never catches up during a turn |
 | `quiet_level` | 128 | From 0 to 32,767. A frame is quiet if no sample in it is beyond plus or minus this |
 
+**The lowest voice that it's made for is 70 Hz.** From there up, pitch makes little difference to getting or keeping the floor.
+
 A speaker who misses frames keeps their place as through a pause, with no notice. They give way to anybody who is speaking after 300 ms without speech, and otherwise leave after a second. They're heard again from the first frame that they supply, and late samples are played late.
 
 For a lost packet, push the decoder's concealment or nothing. A hum that comes back after zeros sounds like a new syllable.

@@ -43,6 +43,9 @@ const min_power_over_background: F32 = 4.0
 // Noise seldom stays above 0.45, and a voice in a room with an echo is often below 0.7.
 const min_periodicity: F32 = 0.5
 
+// A deep voice has to be clearer than that, or a harsh mains hum could pass for one.
+const min_deep_periodicity: F32 = 0.65
+
 // A sound is dying away if a block has less than this share of the power of the one before.
 const min_held_power: F32 = 0.8
 
@@ -170,12 +173,11 @@ fn Detector.judge_block(edit self) {
 
   // A syllable may die away once it has counted as speech, but a ring does so from its start.
   was_speech = @voiced_blocks == sustained_blocks
-  holds_level = power >= min_held_power * @powers[background_blocks - 2]
   is_voiced = power >= min_power
-    and (was_speech or holds_level)
     and @powers.any(earlier => power >= earlier * min_power_over_background)
     and not is_steady(@powers)
     and has_pitch(@history)
+    and (was_speech or holds_level(@history))
     and (was_speech or not (is_too_deep(@history) or is_ringing(@history)))
   @voiced_blocks = if is_voiced { min(@voiced_blocks + 1, sustained_blocks) } else { 0 }
 
@@ -189,6 +191,16 @@ fn Detector.judge_block(edit self) {
   }
 
   if is_speech and @speaking_blocks == background_blocks { @is_established = true }
+}
+
+// A deep voice has one pulse in some windows and two in others, so its level is compared over a
+// whole period, and not over a block.
+fn holds_level(history: [F32; history_size]) -> Bool {
+  (period, likeness) = best_period(history, min_period)
+  is_deep = period > block_size and likeness >= min_deep_periodicity
+  lag = if is_deep { period } else { block_size }
+  earlier = history[max_period - lag..history_size - lag]
+  energy(history[max_period..]) >= min_held_power * energy(earlier)
 }
 
 // Catches a hum that has just started, before it becomes the background. Its power may vary from
@@ -229,7 +241,9 @@ fn is_too_deep(history: [F32; history_size]) -> Bool {
 // as a syllable does. But a voice is renewed in each period, while a key's ring dies away between
 // strikes. That's tested twice in a block, so that the next strike can't hide it.
 fn is_ringing(history: [F32; history_size]) -> Bool {
-  period = best_long_period(history)
+  // A ring loses too little in a short period to tell, and each of those has a multiple that's
+  // long.
+  (period, _) = best_period(history, max_period / 2)
   dies_away(history, period) or dies_away(history[..history_size - block_size / 2], period)
 }
 
@@ -240,16 +254,16 @@ fn dies_away(sound: [F32], period: Period) -> Bool {
   energy(repeats[period..]) < min_repeated_power * energy(repeats[..period])
 }
 
-// A ring loses too little in a short period to tell, and each of those has a multiple that's long.
-fn best_long_period(history: [F32; history_size]) -> Period {
+// Returns the period at which the sound repeats best, and its periodicity there.
+fn best_period(history: [F32; history_size], shortest: Period) -> (Period, F32) {
   window_energy = energy(history[max_period..])
   var best: Period = max_period, highest: F32 = -1.0
-  for period in max_period / 2..=max_period {
+  for period in shortest..=max_period {
     likeness = periodicity(history, window_energy, period)
     if likeness > highest { (best, highest) = (period, likeness) }
   }
 
-  best
+  (best, highest)
 }
 
 // How much the newest window is like the one a period earlier, from -1 to 1.
