@@ -20,8 +20,19 @@ pub fn talk(ms: Int, level: F64 = 4000.0, pitch: F64 = 140.0, rate: Int = 8000) 
   })
 }
 
-pub fn tone(ms: Int, level: F64, pitch: F64) -> List<i16> {
-  render(8000, ms, level, time => (tau * pitch * time).sin())
+pub fn tone(ms: Int, level: F64, pitch: F64, rate: Int = 8000) -> List<i16> {
+  render(rate, ms, level, time => (tau * pitch * time).sin())
+}
+
+// The first `harmonics` multiples of a pitch, each of which peaks at `level`. They're sines that
+// start at `phase`, and are added up by a formula, for speed.
+pub fn buzz(ms: Int, level: F64, pitch: F64, harmonics: Int, phase: F64, rate: Int) -> List<i16> {
+  count = F64(harmonics)
+  render(rate, ms, level, time => {
+    half = pi * (pitch * time - (pitch * time).round())
+    pulse = if half == 0.0 { count } else { (count * half).sin() / half.sin() }
+    pulse * ((count + 1.0) * half + phase).sin()
+  })
 }
 
 // Mains hum, with the harmonics that make it buzz.

@@ -1,8 +1,9 @@
 // Tests which sounds get and keep the floor in a whole meeting.
 
+import math { pi }
 import ./options { Options }
-import ./signals { silence, talk, vowels }
-import ./standup { Standup, a, d, one_place }
+import ./signals { buzz, silence, talk, tone, vowels }
+import ./standup { Standup, a, c, d, one_place }
 
 test "a deep voice keeps the floor against a fainter one" {
   rate = each(8000, 48_000)
@@ -11,4 +12,22 @@ test "a deep voice keeps the floor against a fainter one" {
   options = Options { ..one_place, sample_rate: u32(rate) }
   call = Standup([(a, deep), (d, faint)], options, each([a].list(), []))
   expect call.until(3000).story() == ["A took"]
+}
+
+test "a chair's steady buzz or whine doesn't keep a place, or interrupt" {
+  (rate, second) = match each(0..3) {
+    0 => (48_000, buzz(1000, 120.0, 91.0, 87, 0.0, 48_000))
+    1 => (48_000, buzz(1000, 180.0, 87.0, 44, pi / 2.0, 48_000))
+    else => (44_100, tone(1000, 6000.0, 4002.0, 44_100))
+  }
+
+  noise = List.filled(30, second).flat_map(part => part)
+  voice = talk(30_000, 11_362.0, rate: rate)
+  options = Options { ..one_place, sample_rate: u32(rate) }
+  early = Standup([(c, noise), (a, silence(3000, rate) + voice)], options).until(3000)
+  expect early.notices.filter(notice => notice.0 > 200) == [(304, "A took")]
+  expect early.heard[306 * rate / 100..] == voice[6 * rate / 100..27 * rate]
+
+  late = Standup([(c, silence(2000, rate) + noise), (a, voice)], options).until(3000)
+  expect late.story() == ["A took"]
 }
