@@ -1,6 +1,7 @@
+import random
 import ./signals {
-  breath, clink, hum, rumble, silence, talk, together, tone, typing, uneven_typing, uneven_vowels,
-  vowels,
+  breath, buzz, clink, hum, rumble, silence, talk, together, tone, typing, uneven_typing,
+  uneven_vowels, vowels,
 }
 
 fn after(samples: [i16]) -> Detector {
@@ -96,6 +97,35 @@ test "a cup, breath and a faint murmur aren't speech" {
 
 test "a hum that starts suddenly is soon ignored" {
   expect after(silence(500) + hum(1200, pitch: each(50.0, 60.0, 100.0))).activity() == :silent
+}
+
+// Half a second of speech, and a second's pause after it, free a place well within two seconds.
+test "no unchanging sound is speech for over half a second, or is ever established" (
+  drawn_rate: SampleRate,
+  seed: u32,
+) {
+  var rng = random.new(seed)
+  rate = each(drawn_rate, 8000, 11_025, 44_100)
+  pitch = match each(0..4) {
+    0 => 45.0 + 60.0 * rng.float()
+    1 => 45.0 * (F64(rate) / 90.0).pow(rng.float())
+
+    // These beat slowly against the analysis rate, and against the sample rate.
+    2 => F64(rng.between(1, 4) * 4000) / F64(rng.between(2, 9)) + 8.0 * rng.float()
+    else => F64(rate) / F64(rng.between(2, 9)) - 8.0 * rng.float()
+  }
+
+  most = (F64(rate) / 2.0 / pitch).to_int_clamped(1, rate)
+  harmonics = [1, most, 1 + rng.below(most)][rng.below(3)]
+  level = F64(rng.between(2000, 32_000)) / F64(harmonics)
+  noise = buzz(1000, level, pitch, harmonics, math.tau * rng.float(), rate)
+
+  var detector = Detector(rate)
+  detector.hear(List.filled(rng.below(2) * rng.below(rate / 10), i16(0)))
+  detector.hear(noise[..rate * 6 / 10])
+  expect not detector.is_established
+  detector.hear(noise[rate * 6 / 10..])
+  expect detector.since_speech >= 470ms
 }
 
 test "a hum that comes back after a stall isn't speech" {
