@@ -1,8 +1,7 @@
 // What the caller chooses about a meeting, and the sizes and times that follow from it.
 
 import ./floor { FadeStep }
-import ./sound { FrameSize, full_gain }
-import ./speech { SampleRate }
+import ./sound { FrameSize, SampleRate, full_gain }
 
 pub data Options {
   // Samples per second, from 8,000 to 192,000. Every stream and mix is 16-bit mono at this rate.

@@ -3,6 +3,8 @@
 // The caller's own number for a participant.
 pub type ParticipantId = u64
 
+pub type SampleRate = Int where 8000 <= it <= 192_000
+
 // This is 120 ms, which is Opus's longest packet, at 192 kHz.
 pub type FrameSize = Int where 1 <= it <= 23_040
 

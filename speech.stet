@@ -2,15 +2,16 @@
 //
 // The stream is brought down to 4 kHz and judged every 10 ms, however it's divided into frames. A
 // block is speech if it passes four tests, each of which rules out one kind of noise:
-// - Unlike hum or a fan, it's changing, and well above the last half second's quietest moment.
+// - Unlike hum or a fan, it's changing, and well above the last half second's quietest moment. A
+//   `Meter` confirms that, since a steady buzz can seem to change once it's at 4 kHz.
 // - It repeats at the pitch of a voice, which clatter and breath don't.
 // - It began in the range of a vowel, above a rumble or a beating hum.
 // - The blocks just before it passed too, and the sound has held its level, both from block to
 //   block and from one repeat to the next, unlike a ringing cup or a run of keys.
 
 import math
-
-pub type SampleRate = Int where 8000 <= it <= 192_000
+import ./meter { Meter, background_blocks, slices_per_second }
+import ./sound { SampleRate }
 
 // Somebody is `speaking` through the gaps between words, and then `pausing` for a while.
 pub type Activity = silent | pausing | speaking
@@ -25,6 +26,7 @@ const max_score = 30_000
 const analysis_rate = 4000
 const block_size = 40
 const block_time = 10ms
+const slice_size = analysis_rate / slices_per_second
 const window_size = 2 * block_size
 const window_time = block_time * 2
 
@@ -55,7 +57,6 @@ const min_repeated_power: F32 = 0.65
 // However low a voice is pitched, its vowels are strongest above this, and a motor's hum below it.
 const min_vowel_hz: F32 = 170.0
 
-const background_blocks = 50
 const mains_blocks = 10
 const sustained_blocks = 4
 const score_blocks = 128
@@ -65,6 +66,7 @@ const longest_pause = 1s
 
 pub type Detector {
   sample_rate: SampleRate,
+  meter: Meter,
 
   // The input that will be averaged into the next sample at the analysis rate.
   phase: Int = 0,
@@ -98,7 +100,9 @@ pub type Detector {
   claim -32_768 * @count <= @sum <= 32_768 * @count
   claim @filled < block_size
 
-pub fn Detector.new(sample_rate: SampleRate) -> Detector { Detector { sample_rate } }
+pub fn Detector.new(sample_rate: SampleRate) -> Detector {
+  Detector { sample_rate, meter: Meter(sample_rate) }
+}
 
 pub fn Detector.activity(self) -> Activity {
   if @since_speech < word_gap { return :speaking }
@@ -108,15 +112,21 @@ pub fn Detector.activity(self) -> Activity {
 // Takes in the stream's next samples.
 pub fn Detector.hear(edit self, samples: [i16]) {
   @stall_time = 0s
-  var phase = @phase, sum = @sum, count = @count
-  for sample in samples {
+  var phase = @phase, sum = @sum, count = @count, metered = 0
+  for at, sample in samples {
     (phase, sum, count) = (phase + analysis_rate, sum + sample, count + 1)
     if phase >= @sample_rate {
+      if (@filled + 1) % slice_size == 0 {
+        @meter.hear(samples[replace(edit metered, at + 1)..at + 1])
+        @meter.end_slice()
+      }
+
       @filter(F32(sum) / F32(count))
       (phase, sum, count) = (phase - @sample_rate, 0, 0)
     }
   }
 
+  @meter.hear(samples[metered..])
   (@phase, @sum, @count) = (phase, sum, count)
 }
 
@@ -170,12 +180,14 @@ fn Detector.judge_block(edit self) {
   power = energy(@history[max_period..]) / F32(window_size)
   @powers.copy_items(1, 0, background_blocks - 1)
   @powers[background_blocks - 1] = power
+  @meter.end_block()
 
   // A syllable may die away once it has counted as speech, but a ring does so from its start.
   was_speech = @voiced_blocks == sustained_blocks
   is_voiced = power >= min_power
     and @powers.any(earlier => power >= earlier * min_power_over_background)
     and not is_steady(@powers)
+    and (@voiced_blocks < sustained_blocks - 1 or @meter.has_risen())
     and has_pitch(@history)
     and (was_speech or holds_level(@history))
     and (was_speech or not (is_too_deep(@history) or is_ringing(@history)))
