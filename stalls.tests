@@ -1,8 +1,8 @@
 // Tests what a speaker's missed frames do to their place.
 
 import ./options { Options }
-import ./signals { silence }
-import ./standup { Standup, a, d, frames, one_place, rate, talks }
+import ./signals { hum, silence, typing }
+import ./standup { Standup, a, c, d, frames, one_place, rate, talks, widened }
 
 test "a late packet doesn't end a turn, and is played late at full volume" {
   options = Options { ..one_place, lead_in_ms: each(0, 200) }
@@ -33,4 +33,25 @@ test "losing one packet in fifty doesn't end a turn" {
   call.senders = [a, d]
   for start in 312..6000 by 100 { call = call.until(start).losing(a, start + 2) }
   expect call.until(6000).story() == ["A took"]
+}
+
+test "a chair who comes back from a stall with silence or noise doesn't interrupt" {
+  noise = widened(each(silence(1500), typing(1500), hum(1500)))
+  input = talks(0, 392, pitch: 170.0) + noise
+  options = Options { ..one_place, lead_in_ms: each(0, 200) }
+  call = Standup([(c, input), (a, talks(100, 540))], options).until(312).losing(c, 392).until(540)
+  expect call.notices[1..] == [(344, "C left"), (344, "A took")]
+}
+
+test "with a place to spare, somebody who stalls and says no more leaves it once" {
+  inputs = [(c, talks(0, 312, pitch: 170.0)), (a, talks(100, 540))].list()
+  options = Options { max_speakers: 2, lead_in_ms: each(0, 200) }
+  call = Standup(inputs, options).until(312).losing(c, each(392, 540)).until(540)
+  expect call.notices[2..] == [(414, "C left")]
+}
+
+test "a chair who stalls just before breaking in has to speak again to do so" {
+  (end, story) = each((275, "A took"), (300, "A took, A left, C took"))
+  call = Standup([(a, talks(0, 300)), (c, talks(200, end, pitch: 170.0))])
+  expect call.until(255).losing(c, 275).until(300).story().join(", ") == story
 }
