@@ -167,6 +167,21 @@ test "a stall ends speech no sooner than a pause would, give or take 20 ms" (
     >= ms_until(wanted, voice, start, end + 20, is_stall: false) - 20
 }
 
+type StallMs = Int where 10 <= it <= 1200
+
+test "speech before a stall doesn't make silence or noise after it count as speech" (
+  pitch: VoicePitch,
+  cut: u8,
+  stall_ms: StallMs,
+  seed: u8,
+) {
+  var detector = after(talk(500 + Int(cut), pitch: F64(pitch)))
+  detector.stall(1ms * stall_ms)
+  pause = detector.since_speech
+  detector.hear(each(silence(200), typing(200), uneven_typing(200, seed), hum(200), breath(200)))
+  expect detector.since_speech == pause + 200ms
+}
+
 test "a voice is heard over hum or typing" {
   noise = each(hum(2000, 2000.0), typing(2000, 8000.0, 6.0))
   expect after(together(talk(2000), noise)).activity() == :speaking
