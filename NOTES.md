@@ -37,7 +37,9 @@
 - A speaker who misses a frame goes on being heard from the lead-in that they haven't made up, and its pauses are still skipped. An overflow in their turn drops only waiting samples, and none of that lead-in.
 - A speaker with nothing left to play keeps their place and adds silence, and any fade goes on meanwhile. They're heard again from the first frame that they supply, with no new fade or lead-in. Nobody gets a place in a frame that they miss.
 - A speaker who is muted or leaves loses the floor in the next frame, with a notice and no fade. If that id is back and earns the floor within that very frame, as it can when frames are long, there's no notice.
-- A stall counts as a pause in speech, even while a lead-in covers it. After a second of it, the floor has to be earned again, even in mid-word. Earning it takes 40 ms of voice with no missed frame.
+- A stall counts as a pause in speech, even while a lead-in covers it, but it doesn't lower the score or count toward the half second. It ends a syllable as silence would, so speech after it takes another 40 ms to make out, and after a second the floor has to be earned again, with no missed frame in those 40 ms.
+- Somebody with no place who misses a frame gets none until they've spoken again.
+- A stall of under 40 ms, within 300 ms of another, is left out when speech is judged, so that a bad line doesn't silence a speaker. The syllable runs on across it, as it can across any stall or pause of under 30 ms, and can take in the first moments of a noise.
 - Only somebody who supplied the last frame is waited for. So a newcomer, a muted person and one who has already stalled delay nobody.
 - Only whole frames are mixed. Part of one waits for the rest, and late samples are played late.
 - A stream that has had more than the allowance and a frame to spare for `buffer_ms` skips every other frame until it has caught up, which leaves it the allowance. While it has the floor it skips only pauses, once its lead-in is made up, and nothing if `lead_in_ms` is 0.

@@ -117,7 +117,11 @@ spec fn Mixer.will_bid(self, id: ParticipantId) -> Bool { @has_frame(id) or @flo
 // What the detector will make of the next frame, for those who could have a place in it.
 spec fn Mixer.next_activity(self, id: ParticipantId) -> Activity {
   stream = @streams.get(id) else return :silent
-  if @will_bid(id) { stream.next_detector(@plan).activity() } else { :silent }
+  if @will_bid(id) {
+    stream.next_detector(@plan).activity_for(@floor.has_seat(id))
+  } else {
+    :silent
+  }
 }
 
 spec fn Mixer.will_be_established(self, id: ParticipantId) -> Bool {
@@ -515,18 +519,23 @@ fn Mixer.begin_frame(edit self) {
 
   claim every id: ParticipantId {
     if (old @streams).get(id) is some(earlier) and @streams.get(id) is some(later) {
-      has_begun(earlier, later, @plan)
+      has_begun(earlier, later, @plan) and identical(later.detector, earlier.next_detector(@plan))
     }
   }
 
-  claim every id: ParticipantId {
-    if @streams.get(id) is some(stream) and @will_bid(id) {
-      stream.detector.activity() == (old self).next_activity(id)
-        and stream.detector.is_established == (old self).will_be_established(id)
+  for _, edit stream in @streams {
+    invariant every id: ParticipantId {
+      if (old @streams).get(id) is some(earlier) and @streams.get(id) is some(later) {
+        if _rest.has(id) {
+          identical(later, earlier)
+        } else {
+          identical(later.detector, earlier.next_detector(@plan))
+        }
+      }
     }
-  }
 
-  for _, edit stream in @streams { stream.begin_frame(@plan) }
+    stream.begin_frame(@plan)
+  }
 }
 
 fn Mixer.bids(self) -> List<Bid> {
@@ -534,20 +543,23 @@ fn Mixer.bids(self) -> List<Bid> {
   claim result.all_distinct(bid => bid.speaker)
   claim every bid in result {
     @streams.get(bid.speaker) is some(stream)
-      and bid.activity == stream.detector.activity()
+      and bid.activity == stream.detector.activity_for(@floor.has_seat(bid.speaker))
       and bid.is_established == stream.detector.is_established
       and bid.is_chair == stream.is_chair
   }
 
   claim count_speaking(result) == @streams.keys().count(id => {
-    @will_bid(id) and @streams.get(id) is some(stream) and stream.detector.activity() is :speaking
+    @will_bid(id)
+      and @streams.get(id) is some(stream)
+      and stream.detector.activity_for(@floor.has_seat(id)) is :speaking
   })
 
   @streams.filter_map((speaker, stream) => {
-    if not stream.has_frame(@plan) and not @floor.is_seated(speaker) { return none }
+    has_place = @floor.is_seated(speaker)
+    if not stream.has_frame(@plan) and not has_place { return none }
     Bid {
       speaker,
-      activity: stream.detector.activity(),
+      activity: stream.detector.activity_for(has_place),
       score: stream.detector.score,
       is_established: stream.detector.is_established,
       is_chair: stream.is_chair,

@@ -63,7 +63,13 @@ fn Person.bid(edit self, speaker: u64) -> Bid? {
   }
 
   (score, is_established) = (@detector.score, @detector.is_established)
-  Bid { speaker, activity: @detector.activity(), score, is_established, is_chair: @is_chair }
+  Bid {
+    speaker,
+    activity: @detector.activity_for(@has_floor),
+    score,
+    is_established,
+    is_chair: @is_chair,
+  }
 }
 
 fn Person.play(edit self) -> List<i16> {

@@ -28,7 +28,6 @@ const block_size = 40
 const block_time = 10ms
 const slice_size = analysis_rate / slices_per_second
 const window_size = 2 * block_size
-const window_time = block_time * 2
 
 // Voices are pitched from about 67 to 400 Hz. A higher one also repeats at a multiple of its
 // period.
@@ -61,6 +60,7 @@ const mains_blocks = 10
 const sustained_blocks = 4
 const score_blocks = 128
 
+const long_stall = 40ms
 const word_gap = 300ms
 const longest_pause = 1s
 
@@ -83,8 +83,9 @@ pub type Detector {
   // start is taken as the background at once.
   powers: [F32; background_blocks] = [F32.infinity(); background_blocks],
 
-  // How long it's been since there were any samples.
+  // How long any current stall has lasted, and how much was heard after the last one that ended.
   stall_time: Duration = 0s,
+  since_stall: Duration = longest_pause,
 
   voiced_blocks: Size = 0,
   since_speech: Duration = longest_pause,
@@ -109,9 +110,16 @@ pub fn Detector.activity(self) -> Activity {
   if @since_speech < longest_pause { :pausing } else { :silent }
 }
 
+// Speech from before a stall can keep a place, but can't win one.
+pub fn Detector.activity_for(self, has_place: Bool) -> Activity {
+  has_spoken_since_stall = @stall_time == 0s and @since_speech < @since_stall
+  if has_place or has_spoken_since_stall { @activity() } else { :silent }
+}
+
 // Takes in the stream's next samples.
 pub fn Detector.hear(edit self, samples: [i16]) {
-  @stall_time = 0s
+  if @stall_time > 0s { (@stall_time, @since_stall) = (0s, 0s) }
+
   var phase = @phase, sum = @sum, count = @count, metered = 0
   for at, sample in samples {
     (phase, sum, count) = (phase + analysis_rate, sum + sample, count + 1)
@@ -130,30 +138,35 @@ pub fn Detector.hear(edit self, samples: [i16]) {
   (@phase, @sum, @count) = (phase, sum, count)
 }
 
-// The same, on a copy.
+// The same, for claims, which can't edit a value.
 pub fn Detector.after_hearing(self, samples: [i16]) -> Detector {
   var detector = self
   detector.hear(samples)
   detector
 }
 
-// Lets time pass without samples. A stall isn't passed to `hear` as zeros, because a hum would
-// stand out from those when it came back.
+// Lets some whole milliseconds pass without samples. A speaker's stall is judged as the silence
+// that it leaves, so it ends a syllable just as a pause does. But the meter doesn't hear that
+// silence, or a hum would stand out from it when it came back.
 pub fn Detector.stall(edit self, time: Duration) {
-  // A pause is timed from the last window that has enough speech in it, and so is a stall.
-  if @stall_time == 0s and @voiced_blocks > 0 {
-    zeros = List.filled((@sample_rate * window_size).ceil_div(analysis_rate), i16(0))
-    @since_speech = @after_hearing(zeros).since_speech - window_time
+  is_bad_line = @since_stall < word_gap
+  for _ in 0..time.ms() {
+    @stall_time += 1ms
+    is_silent = @activity() is :silent
+    is_long = @stall_time >= long_stall
+    if is_silent or is_long { @voiced_blocks = 0 }
+    if is_silent { return }
+
+    // No syllable could be made out between stalls that keep coming, so short ones are left out.
+    if is_bad_line and not is_long {
+      @pass_time(1ms)
+    } else {
+      for _ in 0..analysis_rate / 1000 { @filter(0.0) }
+    }
   }
-
-  @stall_time += time
-  @pass_time(time)
-
-  // A syllable can go on after a short stall, but not once its turn is over.
-  if @activity() is :silent { @voiced_blocks = 0 }
 }
 
-// The same, for claims, which can't edit a value.
+// The same, for claims.
 pub fn Detector.after_stalling(self, time: Duration) -> Detector {
   var detector = self
   detector.stall(time)
@@ -180,7 +193,11 @@ fn Detector.judge_block(edit self) {
   power = energy(@history[max_period..]) / F32(window_size)
   @powers.copy_items(1, 0, background_blocks - 1)
   @powers[background_blocks - 1] = power
-  @meter.end_block()
+  is_heard = @stall_time == 0s
+  if is_heard {
+    @meter.end_block()
+    @since_stall += block_time
+  }
 
   // A syllable may die away once it has counted as speech, but a ring does so from its start.
   was_speech = @voiced_blocks == sustained_blocks
@@ -194,11 +211,16 @@ fn Detector.judge_block(edit self) {
   @voiced_blocks = if is_voiced { min(@voiced_blocks + 1, sustained_blocks) } else { 0 }
 
   is_speech = @voiced_blocks == sustained_blocks
-  block_score = if is_speech { loudness(power) } else { 0 }
-  @score = (@score * (score_blocks - 1) + block_score) / score_blocks
+
+  // Neither a stall, nor the time that it takes to make out speech after one, lowers the score.
+  if is_speech or (is_heard and @since_stall > block_time * sustained_blocks) {
+    block_score = if is_speech { loudness(power) } else { 0 }
+    @score = (@score * (score_blocks - 1) + block_score) / score_blocks
+  }
+
   if is_speech { @since_speech = 0s } else { @pass_time(block_time) }
 
-  if @activity() is :speaking {
+  if is_heard and @activity() is :speaking {
     @speaking_blocks = min(@speaking_blocks + 1, background_blocks)
   }
 

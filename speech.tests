@@ -164,10 +164,10 @@ test "a stall ends speech no sooner than a pause would, give or take 20 ms" (
   start = 600 + Int(cut)
   end = start + shortest + Int(length)
   expect ms_until(wanted, voice, start, end, is_stall: true)
-    >= ms_until(wanted, voice, start, end + 20, is_stall: false) - 20
+    >= ms_until(wanted, voice, start, end, is_stall: false) - 20
 }
 
-type StallMs = Int where 10 <= it <= 1200
+type StallMs = Int where 1 <= it <= 1200
 
 test "speech before a stall doesn't make silence or noise after it count as speech" (
   pitch: VoicePitch,
@@ -175,11 +175,29 @@ test "speech before a stall doesn't make silence or noise after it count as spee
   stall_ms: StallMs,
   seed: u8,
 ) {
-  var detector = after(talk(500 + Int(cut), pitch: F64(pitch)))
-  detector.stall(1ms * stall_ms)
-  pause = detector.since_speech
-  detector.hear(each(silence(200), typing(200), uneven_typing(200, seed), hum(200), breath(200)))
-  expect detector.since_speech == pause + 200ms
+  voice = talk(500 + Int(cut), pitch: F64(pitch))
+  noise = each(silence(200), typing(200), uneven_typing(200, seed), hum(200), breath(200))
+  detector = after(voice).after_stalling(1ms * stall_ms).after_hearing(noise)
+
+  // A syllable runs on across a shorter pause, into a key or anything else, and a stall mustn't
+  // cost more than a pause does.
+  instead = if stall_ms < 30 { noise } else { silence(200) }
+  pause = after(voice + silence(stall_ms) + instead).since_speech
+  expect detector.since_speech >= min(pause, longest_pause)
+}
+
+test "stalls don't make the hum behind a speaker count as speech" (pitch: VoicePitch, seed: u8) {
+  noise = hum(3100, 2000.0, F64(pitch))
+  var rng = random.new(seed), at = 8 * 1050
+  var detector = after(together(talk(1000) + silence(50), noise))
+  for _ in 0..10 {
+    ms = rng.between(1, 100)
+    detector.stall(1ms * ms)
+    pause = detector.since_speech
+    detector.hear(noise[at + 8 * ms..][..800])
+    expect detector.since_speech == pause + 100ms
+    at += 8 * ms + 800
+  }
 }
 
 test "a voice is heard over hum or typing" {

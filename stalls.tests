@@ -55,3 +55,16 @@ test "a chair who stalls just before breaking in has to speak again to do so" {
   call = Standup([(a, talks(0, 300)), (c, talks(200, end, pitch: 170.0))])
   expect call.until(255).losing(c, 275).until(300).story().join(", ") == story
 }
+
+test "a speaker who misses up to a third of their frames keeps the floor" {
+  (supplied, missed) = each((2, 1), (3, 1), (9, 1), (4, 2), (8, 2), (12, 6), (30, 2))
+  is_lost = each(true, false)
+  options = Options { ..one_place, lead_in_ms: each(0, 200) }
+  var call = Standup([(a, talks(0, 640)), (d, talks(100, 640, pitch: 170.0))], options)
+  for start in 200..600 by supplied + missed {
+    call = call.until(start).losing(a, start + missed)
+    if not is_lost { call.inputs[a] = silence(10 * missed, rate) + call.inputs[a] }
+  }
+
+  expect call.story() == ["A took"]
+}

@@ -121,8 +121,7 @@ pub spec fn has_begun(before: Stream, after: Stream, plan: Plan) -> Bool {
 pub fn Stream.begin_frame(edit self, plan: Plan) {
   claim @is_flowing == (@inbox.contents().size >= plan.frame_size)
   claim has_begun(old self, self, plan)
-  claim @detector.activity() == (old self).next_detector(plan).activity()
-  claim @detector.is_established == (old self).next_detector(plan).is_established
+  claim identical(@detector, (old self).next_detector(plan))
 
   @is_flowing = @has_frame(plan)
   if @is_flowing {
