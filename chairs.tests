@@ -78,10 +78,27 @@ test "a chair who stops talking gives way as anybody does" {
   expect call.notices[2].1 == "A took" and 428 <= call.notices[2].0 <= 434
 }
 
-test "a chair who goes on after a pause breaks in again without another half second" {
-  call = Standup([(c, talks(0, 200) + talks(50, 150)), (a, talks(100))]).until(350)
-  t = unopposed(talks(250, 300))
-  expect call.notices[3..] == [(t + 2, "A left"), (t + 2, "C took")]
+test "a chair who goes on after a pause needs another half second" {
+  (first, again) = (talks(200, 300, pitch: 170.0), talks(60, 200, pitch: 170.0))
+  call = Standup([(a, talks(0, 500)), (c, first + again)]).until(500)
+  fresh = Standup([(a, talks(0, 500)), (c, silence(3000, rate) + again)]).until(500)
+  expect call.notices[5..] == [(416, "A left"), (416, "C took")]
+  expect call.notices[5..] == fresh.notices[1..]
+}
+
+test "a hum that follows a chair's pause doesn't break in" {
+  // This is -30 dBFS.
+  noise = widened(hum(2000, 2460.0, each(100.0, 120.0)))
+  input = talks(200, 300, pitch: 170.0) + silence(600, rate) + noise
+  call = Standup([(a, talks(0, 560)), (c, input)]).until(560)
+  expect call.notices[3..] == [(331, "C left"), (331, "A took")]
+}
+
+test "a chair's two words with a pause between them don't break in" {
+  (word, gap) = each((15, 70), (20, 60))
+  input = talks(200, 200 + word, pitch: 170.0) + talks(gap, gap + word, pitch: 170.0)
+  call = Standup([(a, talks(0, 450)), (c, input)]).until(450)
+  expect call.story() == ["A took"] and call.heard == Standup([(a, talks(0, 450))]).until(450).heard
 }
 
 test "a chair's typing, hum or single word doesn't break in" {
