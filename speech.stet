@@ -101,6 +101,10 @@ pub type Detector {
   claim -32_768 * @count <= @sum <= 32_768 * @count
   claim @filled < block_size
 
+  // It takes half a second to be established, and none of that is from before a pause.
+  claim if @is_established { @speaking_blocks >= 50 }
+  claim if @since_speech >= 300ms { @speaking_blocks == 0 }
+
 pub fn Detector.new(sample_rate: SampleRate) -> Detector {
   Detector { sample_rate, meter: Meter(sample_rate) }
 }
