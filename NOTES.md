@@ -27,7 +27,7 @@
 - A speaker keeps the floor for a second after their last speech, but after 300 ms gives way to anybody who is speaking.
 - With the floor full, an interrupter who isn't a chair needs half a second of speaking and more than twice the score of the weakest speaker who isn't one either, and is heard once that speaker has faded out. Of two newcomers, one who has spoken for half a second comes first, and if they tie, the one who joined first wins.
 - A chair's half second is only needed to break in. One who has the floor keeps it by speaking, however briefly they've spoken. They have it until the notice that they left, so one who speaks or is made a chair while fading out rises again.
-- A chair's half second is anybody's: it has to end in a syllable, which can add a frame or two to even talk, and it stays earned until they've been silent for a second.
+- A chair's half second is anybody's: it has to end in a syllable, which can add a frame or two to even talk, and it starts again after each pause, which is 300 ms without speech. Shorter gaps count toward it.
 - A fade that makes room for a chair can be reversed as any other can, such as when another speaker pauses. The chair then waits for that speaker's fade.
 - Of two chairs who want one place, and have both spoken for half a second, the higher score gets it, and then the one who joined first.
 - A hum that starts suddenly is like a vowel for up to half a second, or about 100 ms at a mains pitch. It can take a free or paused place, and keep it as a speaker would.

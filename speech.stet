@@ -91,7 +91,7 @@ pub type Detector {
   since_speech: Duration = longest_pause,
   pub readonly score: Score = 0,
 
-  // The blocks that have been heard while speaking since the last silence, up to a limit.
+  // The blocks that have been heard while speaking since the last pause, up to a limit.
   speaking_blocks: Size = 0,
 
   // Whether that speech has gone on for as long as it takes a new hum to become the background.
@@ -179,7 +179,8 @@ pub fn Detector.after_stalling(self, time: Duration) -> Detector {
 
 fn Detector.pass_time(edit self, time: Duration) {
   @since_speech += time
-  if @activity() is :silent { (@score, @speaking_blocks, @is_established) = (0, 0, false) }
+  if @since_speech >= word_gap { (@speaking_blocks, @is_established) = (0, false) }
+  if @activity() is :silent { @score = 0 }
 }
 
 // Favors the band around 600 Hz, where vowels are strongest, over mains hum and any DC offset.

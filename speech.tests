@@ -218,10 +218,13 @@ test "a speaker who stops is pausing, and then silent" {
   expect finished.activity() == :silent and finished.score == 0
 }
 
-test "speech is established after half a second, until its speaker is silent" {
+test "speech is established after half a second, until its speaker pauses" {
   expect not after(silence(100) + talk(450) + silence(each(0, 500))).is_established
-  expect after(talk(600) + silence(each(0, 900))).is_established
-  expect after(talk(250) + silence(500) + talk(250)).is_established
+  expect after(talk(600) + silence(each(0, 250))).is_established
+  expect not after(talk(600) + silence(each(350, 900))).is_established
+  expect not after(talk(600)).after_stalling(350ms).is_established
+  expect after(talk(250) + silence(200) + talk(250)).is_established
+  expect not after(talk(250) + silence(each(300, 500)) + talk(250)).is_established
   expect not after(talk(1000) + silence(1050) + talk(450)).is_established
 }
 

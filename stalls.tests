@@ -56,9 +56,14 @@ test "a chair who stalls just before breaking in has to speak again to do so" {
   expect call.until(255).losing(c, 275).until(300).story().join(", ") == story
 }
 
-test "a speaker who misses up to a third of their frames keeps the floor" {
-  (supplied, missed) = each((2, 1), (3, 1), (9, 1), (4, 2), (8, 2), (12, 6), (30, 2))
+test "a speaker keeps the floor on a line that keeps losing or delaying frames" {
   is_lost = each(true, false)
+  (supplied, missed) = if is_lost {
+    each((2, 1), (4, 1), (9, 1), (4, 2), (8, 2), (12, 6), (30, 2))
+  } else {
+    each((1, 1), (2, 1), (3, 1), (9, 1), (2, 2), (4, 2), (8, 2), (12, 6), (30, 2))
+  }
+
   options = Options { ..one_place, lead_in_ms: each(0, 200) }
   var call = Standup([(a, talks(0, 640)), (d, talks(100, 640, pitch: 170.0))], options)
   for start in 200..600 by supplied + missed {
