@@ -10,7 +10,7 @@ pub const slices_per_second = 400
 const window_slices = 9
 
 // So the most that an unchanging sound's level can vary is from one pulse in the window to two.
-const min_rise: F32 = 2.5
+const min_rise: F32 = 2.1
 
 // Any less is taken as this, which is well below the faintest speech.
 const min_level: F32 = 100.0
@@ -66,7 +66,8 @@ pub fn Meter.end_block(edit self) {
   @levels[background_blocks - 1] = max(level, min_level)
 }
 
-// Whether the last block was louder than the quietest recent one, by more than a steady sound is.
-pub fn Meter.has_risen(self) -> Bool {
-  @levels.any(earlier => @levels[background_blocks - 1] >= earlier * min_rise)
+// Whether the last block, or one of the `leeway` before it, was louder than the quietest recent one
+// by more than a steady sound can be.
+pub fn Meter.has_risen(self, leeway: Size) -> Bool {
+  @levels.last_items(leeway + 1).any(level => @levels.any(other => level >= other * min_rise))
 }

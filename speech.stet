@@ -27,7 +27,8 @@ const analysis_rate = 4000
 const block_size = 40
 const block_time = 10ms
 const slice_size = analysis_rate / slices_per_second
-const window_size = 2 * block_size
+const window_blocks = 2
+const window_size = window_blocks * block_size
 
 // Voices are pitched from about 67 to 400 Hz. A higher one also repeats at a multiple of its
 // period.
@@ -60,7 +61,9 @@ const mains_blocks = 10
 const sustained_blocks = 4
 const score_blocks = 128
 
+// No syllable goes on across a stall of this length, even on a bad line.
 const long_stall = 40ms
+
 const word_gap = 300ms
 const longest_pause = 1s
 
@@ -204,12 +207,16 @@ fn Detector.judge_block(edit self) {
     @since_stall += block_time
   }
 
+  // A syllable's first window may still be in the dip after the one before. With any more leeway, a
+  // hum could begin a syllable after a stall, and a key finish it.
+  leeway = if @voiced_blocks < window_blocks { window_blocks } else { 0 }
+
   // A syllable may die away once it has counted as speech, but a ring does so from its start.
   was_speech = @voiced_blocks == sustained_blocks
   is_voiced = power >= min_power
     and @powers.any(earlier => power >= earlier * min_power_over_background)
     and not is_steady(@powers)
-    and (@voiced_blocks < sustained_blocks - 1 or @meter.has_risen())
+    and @meter.has_risen(leeway)
     and has_pitch(@history)
     and (was_speech or holds_level(@history))
     and (was_speech or not (is_too_deep(@history) or is_ringing(@history)))

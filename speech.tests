@@ -200,6 +200,15 @@ test "stalls don't make the hum behind a speaker count as speech" (pitch: VoiceP
   }
 }
 
+test "a stall doesn't make keys over a hum count as speech" {
+  (seed, pitch) = (each(0..12), each(100.0, 120.0))
+  noise = together(hum(2000, 2000.0, pitch), uneven_typing(2000, seed))
+  var detector = after(together(talk(1000) + silence(100), noise)).after_stalling(50ms)
+  pause = detector.since_speech
+  detector.hear(noise[8 * 1150..])
+  expect detector.since_speech == pause + 850ms
+}
+
 test "a voice is heard over hum or typing" {
   noise = each(hum(2000, 2000.0), typing(2000, 8000.0, 6.0))
   expect after(together(talk(2000), noise)).activity() == :speaking
