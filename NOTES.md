@@ -1,8 +1,9 @@
 # Notes
 
 ## Open questions
-- **Should a chair need a new half second after each pause?** Rule 7 has a gap that chairs widen. The usual half second stays earned through a pause of up to a second, and a sudden hum of about 90 Hz or more starts as a vowel does. So a hum that starts within a second of somebody's last word can interrupt. Before, that took twice the speaker's score. From a chair it takes none, and cut a speaker off for 400 to 750 ms in my trials. The two sounds can't be told apart when the floor is decided, so I couldn't refuse only the hum. Asking for a new half second would close most of the gap, but a chair who was replaced while drawing breath would then go unheard for another half second.
-- **What if more chairs speak than there are places?** The ticket says that a chair always gets a place, and that a chair who is speaking never gives way. Only the second is a "must hold", so a chair waits while every place is held by a chair who is speaking. With one place, a host can't break in on a co-host.
+- **Should a hum that follows a word by less than 300 ms be able to interrupt?** A steady sound is never to interrupt, but shorter gaps count toward the half second, and a sudden hum starts as a vowel does. So a chair's "yes", and then a 100 Hz hum 250 ms later, still breaks in. I couldn't refuse that without refusing a second word too.
+- **May a sudden hum from about 62 to 90 Hz take a free place as a higher one does?** Hum isn't to take the floor more readily than it did, but this one starts just as a deep voice does. Of made-up ones, 73% now take a free or paused place, where 59% did. They lose it within two seconds. Mains pitches aren't affected.
+- **Is the balance right between rules 13 and 14?** After a pause, any sound stands out, and after a stall a hum mustn't. Each rule gives a little for the other. In trials, about one stall in 4,000 was taken for a pause where as much silence wasn't, all of them running from the dip between two syllables into the next. And keys over a 100 or 120 Hz hum passed for a syllable after about one in 750 of a speaker's stalls.
 
 ## Rules that must always hold
 1. I never hear my own input in my mix.
@@ -18,13 +19,15 @@
 11. While I'm a chair and am speaking, nobody takes my place from me.
 12. The rules for chairs don't affect a meeting that has never had one.
 13. Missing frames costs me my place no sooner than a pause of that length would, give or take 20 ms.
+14. Silence never earns the floor, and my speech before a stall doesn't make silence or noise after it count as speech.
+15. A sound of one pitch, from 45 Hz up, that starts at full level and never changes, loses any place within two seconds, at any sample rate.
 
 ## Other rules
 - Frames follow the caller's clock, and a push isn't told the time. A frame is due when its time has passed, and the allowance counts from then. Sending quickly never speeds the meeting up.
 - Somebody who starts sending while a frame is held is put in that frame, so the meeting can stay up to the allowance late.
 - Speech takes a pitch, and a level that rises well above the background. So a whisper is heard only by luck, a held note loses the floor, a voice under a louder hum never gets it, and music does.
 - Telling speech from a click takes 40 to 80 ms of voice, and a first syllable that's short, wavers or has keys over it can be missed whole. What the lead-in doesn't reach is lost.
-- A speaker keeps the floor for a second after their last speech, but after 300 ms gives way to anybody who is speaking.
+- A speaker keeps the floor for a second after their last speech, but after 300 ms gives way to anybody who is speaking. Those 300 ms count as speaking, so somebody who is waiting can get a place in them.
 - With the floor full, an interrupter who isn't a chair needs half a second of speaking and more than twice the score of the weakest speaker who isn't one either, and is heard once that speaker has faded out. Of two newcomers, one who has spoken for half a second comes first, and if they tie, the one who joined first wins.
 - A chair's half second is only needed to break in. One who has the floor keeps it by speaking, however briefly they've spoken. They have it until the notice that they left, so one who speaks or is made a chair while fading out rises again.
 - A chair's half second is anybody's: it has to end in a syllable, which can add a frame or two to even talk, and it starts again after each pause, which is 300 ms without speech. Shorter gaps count toward it.
@@ -35,7 +38,7 @@
 - The floor is judged from the audio as it goes by, and not as it's played. A turn isn't lengthened for what's still unheard, so a late speaker who is interrupted loses that much.
 - A lead-in is one unbroken run of input. It stops short of anything that a turn has played or skipped, and never reaches back across a join, a mute, a missed frame or an overflow. It doesn't count against `buffer_ms`, or for whom a frame waits.
 - A speaker who misses a frame goes on being heard from the lead-in that they haven't made up, and its pauses are still skipped. An overflow in their turn drops only waiting samples, and none of that lead-in.
-- A speaker with nothing left to play keeps their place and adds silence, and any fade goes on meanwhile. They're heard again from the first frame that they supply, with no new fade or lead-in. Nobody gets a place in a frame that they miss.
+- A speaker with nothing left to play keeps their place and adds silence, and any fade goes on meanwhile. They're heard again from the first frame that they supply, with no new fade or lead-in.
 - A speaker who is muted or leaves loses the floor in the next frame, with a notice and no fade. If that id is back and earns the floor within that very frame, as it can when frames are long, there's no notice.
 - A stall counts as a pause in speech, even while a lead-in covers it, but it doesn't lower the score or count toward the half second. It ends a syllable as silence would, so speech after it takes another 40 ms to make out, and after a second the floor has to be earned again, with no missed frame in those 40 ms.
 - Somebody with no place who misses a frame gets none until they've spoken again.

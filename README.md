@@ -65,7 +65,7 @@ A speaker who misses frames keeps their place as through a pause, with no notice
 
 For a lost packet, push the decoder's concealment or nothing. A hum that comes back after zeros sounds like a new syllable.
 
-Fifteen minutes of twelve people all talking takes about 0.8 s of one core. A thousand people take about 8% of a core. A lead-in adds less than a tenth to either.
+Fifteen minutes of twelve people all talking takes about 2 s of one core. A thousand people take about 20% of a core. A lead-in adds about a tenth at most.
 
 ## Lead-in and catching up
 
@@ -79,7 +79,7 @@ They catch up in their pauses. Of each run of quiet frames, the first 60 ms is p
 
 `mixer.set_chair(id, true)` makes a connected participant a chair, and `mixer.set_chair(id, false)` takes that back, from the next frame that's pulled. There can be several. Nobody is one on joining. It lasts through a mute, ends with a leave, and has no notice.
 
-A chair who has spoken for half a second gets a place, whatever the scores. If the floor is full, somebody who has paused gives way, and otherwise the weakest speaker who isn't a chair. The chair is heard once that person has faded out. No lead-in reaches back that far, so their first word or two are lost.
+A chair who has spoken for half a second gets a place, whatever the scores. As for anybody, the half second starts again after each pause, which is 300 ms without speech. If the floor is full, somebody who has paused gives way, and otherwise the weakest speaker who isn't a chair. The chair is heard once that person has faded out. No lead-in reaches back that far, so their first word or two are lost.
 
 A chair who has the floor and is speaking never gives way, even to another chair, so **with one place, a host waits for a co-host to pause.** A chair who pauses, falls silent, stalls or is muted loses the floor as anybody does. No place is kept free for a chair, and a chair is mixed no louder.
 
@@ -87,7 +87,7 @@ A chair who has the floor and is speaking never gives way, even to another chair
 
 These rules hold for any samples and any order of calls.
 
-**The proofs stop at the speech detector.** It decides who is *speaking*, who has *paused*, who is *silent*, and whose speech is *established*, which takes half a second, counting the gaps between words. Nothing proves that it's right, and it does take some noise for speech: see the next section and [REVIEWS.md](REVIEWS.md). A speaker who misses a frame is still judged by it. Somebody with no place who misses one counts as silent until they speak again.
+**The proofs stop at the speech detector.** It decides who is *speaking*, who has *paused*, who is *silent*, and whose speech is *established*, which takes half a second, counting the gaps between words. It's proved that this count starts again after 300 ms of what the detector takes for no speech. Nothing proves that the detector is right, and it does take some noise for speech: see "Limits". A speaker who misses a frame is still judged by it. Somebody with no place counts as silent in a frame that they miss.
 
 What you hear:
 
@@ -122,15 +122,26 @@ Calls:
 
 ## What's only tested
 
-- Telling speech from noise, and so that anybody is heard, and how long a pause may last. The tests use made-up voices, hum that starts, beats or rumbles, and even and uneven keys, so try it on your own recordings.
+- Telling speech from noise, and so that anybody is heard, and how long a pause may last. The tests use made-up voices from 70 Hz up, hum that starts, beats or rumbles, and even and uneven keys, so try it on your own recordings.
+- That an unchanging buzz or whine, from 45 Hz up and at any sample rate, loses a place within two seconds, and doesn't interrupt.
+- That a stall costs a place no sooner than a pause would, that silence or noise after one isn't speech, and that somebody with no place has to speak again after one. [NOTES.md](NOTES.md) has the rare exceptions.
 - That a lead-in is long enough to reach a turn's first sound.
 - Which of several rivals wins a place, which holder loses it, and that a stronger speaker does get to interrupt. That includes who gives way to a chair, and how soon.
 - That the rules for chairs don't affect a meeting with none.
-- That the detector hears each sample once, even in a pause that's skipped, starts afresh after a mute or a leave, and forgets a syllable after a long stall.
+- That the detector hears each sample once, even in a pause that's skipped, and starts afresh after a mute or a leave.
 - The C++ wrapper and its lock. Its tests also check the rules on echo, muting, sizes, delay and notices on the built library, in random meetings with and without a lead-in and chairs.
+
+## Limits
 
 Keys that ring for long can still pass for speech, and then hold a free place for a second. In made-up uneven typing, that's rare when a ring falls by 1/e in 10 ms, and happens about once in ten minutes at 20 ms and once a minute at 30 ms. At 50 ms, a typist holds a place a third of the time, and can interrupt a faint speaker. A room's echo makes it likelier. A hum that keeps cutting out, or that beats or rumbles at about 150 Hz or more, can also hold a place and interrupt a quiet speaker.
 
-A chair needs no score to break in, so from a chair's microphone those noises can interrupt even a strong speaker. So can a steady hum of about 90 Hz or more that starts within a second of the chair's last word, for up to 0.8 s.
+A chair needs no score to break in, so from a chair's microphone those noises can interrupt even a strong speaker. So can a hum of about 65 Hz or more that starts within 300 ms of the chair's last word, or that takes a second or two to come up, as a fan's does, for up to 0.8 s.
+
+- A chair's remark of half a second or less isn't heard over a full floor, and only the end of a slightly longer one is.
+- A fade that makes room for a chair can be reversed, so with a `fade_ms` near 1,000, a chair can wait for many seconds.
+- Somebody who starts sending while a frame is held for another, or whose clock is slow, has less of the allowance left. A slight delay can then make them miss frames.
+- A missed frame can spoil a short syllable, as a gap of zeros would. With the gaps on either side, that can add up to a pause, and lose the place to a waiting rival. So push concealment if you have it.
+- A server that has fallen behind should push its whole backlog before it pulls, or the audio counts as missed.
+- With a microphone that's never quiet and a rival waiting, a lead-in can cost the end of a turn's last word.
 
 The plain C functions check at run time that a time is within 2^60 microseconds of zero, and end the process if it isn't. The meeting's time stops at that limit too, so there `pull` never runs out of frames. A `steady_clock` time is always well inside it.

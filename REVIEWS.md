@@ -1,5 +1,7 @@
 # Reviews
 
+The ticket "Five ways that a speaker is wrongly cut off" dealt with both of these. Their four bugs are fixed, and README.md lists what stays as built under "Limits".
+
 ## 2027-01-08, after "Let a chair break in"
 
 I called the built library from C++, with made-up audio only. I found two bugs, both in rule 7 of NOTES.md: noise doesn't take the floor from somebody who is talking.
