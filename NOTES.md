@@ -2,7 +2,7 @@
 
 ## Open questions
 - **Should a hum that follows a word by less than 300 ms be able to interrupt?** A steady sound is never to interrupt, but shorter gaps count toward the half second, and a sudden hum starts as a vowel does. So a chair's "yes", and then a 100 Hz hum 250 ms later, still breaks in. I couldn't refuse that without refusing a second word too.
-- **May a sudden hum from about 62 to 90 Hz take a free place as a higher one does?** Hum isn't to take the floor more readily than it did, but this one starts just as a deep voice does. Of made-up ones, 73% now take a free or paused place, where 59% did. They lose it within two seconds. Mains pitches aren't affected.
+- **May a sudden hum from about 62 to 90 Hz take a free place as a higher one does?** Hum isn't to take the floor more readily than it did, but this one starts just as a deep voice does. Of made-up ones, about seven in ten now take a free or paused place, where six did. They lose it within two seconds. Mains pitches aren't affected.
 - **Is the balance right between rules 13 and 14?** After a pause, any sound stands out, and after a stall a hum mustn't. Each rule gives a little for the other. In trials, about one stall in 4,000 was taken for a pause where as much silence wasn't, all of them running from the dip between two syllables into the next. And keys over a 100 or 120 Hz hum passed for a syllable after about one in 750 of a speaker's stalls.
 
 ## Rules that must always hold

@@ -87,7 +87,7 @@ A chair who has the floor and is speaking never gives way, even to another chair
 
 These rules hold for any samples and any order of calls.
 
-**The proofs stop at the speech detector.** It decides who is *speaking*, who has *paused*, who is *silent*, and whose speech is *established*, which takes half a second, counting the gaps between words. It's proved that this count starts again after 300 ms of what the detector takes for no speech. Nothing proves that the detector is right, and it does take some noise for speech: see "Limits". A speaker who misses a frame is still judged by it. Somebody with no place counts as silent in a frame that they miss.
+**The proofs stop at the speech detector.** It decides who is *speaking*, who has *paused*, who is *silent*, and whose speech is *established*, which takes half a second, counting the gaps between words. It's proved that this count starts again after 300 ms of what the detector takes for no speech. Nothing proves that the detector is right, and it does take some noise for speech: see "Limits". A speaker who misses a frame is still judged by it. Somebody with no place counts as silent in a frame that they miss, and until the detector hears them speak again.
 
 What you hear:
 
