@@ -125,6 +125,8 @@ pub fn Floor.new(max_speakers: u32, frame_size: FrameSize, fade_step: FadeStep) 
 pub fn Floor.speakers(self) -> List<ParticipantId> { @seats.map(seat => seat.speaker) }
 
 pub fn Floor.is_seated(self, speaker: ParticipantId) -> Bool {
+  claim result == @has_seat(speaker)
+
   @seats.any(seat => seat.speaker == speaker)
 }
 

@@ -554,6 +554,11 @@ fn Mixer.bids(self) -> List<Bid> {
       and stream.detector.activity_for(@floor.has_seat(id)) is :speaking
   })
 
+  // Without this, the count takes a long search.
+  prove every speaker, stream in @streams {
+    @will_bid(speaker) == (stream.has_frame(@plan) or @floor.has_seat(speaker))
+  }
+
   @streams.filter_map((speaker, stream) => {
     has_place = @floor.is_seated(speaker)
     if not stream.has_frame(@plan) and not has_place { return none }
