@@ -1,10 +1,5 @@
 # Notes
 
-## Open questions
-- **Should a hum that follows a word by less than 300 ms be able to interrupt?** A steady sound is never to interrupt, but shorter gaps count toward the half second, and a sudden hum starts as a vowel does. So a chair's "yes", and then a 100 Hz hum 250 ms later, still breaks in. I couldn't refuse that without refusing a second word too.
-- **May a sudden hum from about 62 to 90 Hz take a free place as a higher one does?** Hum isn't to take the floor more readily than it did, but this one starts just as a deep voice does. Of made-up ones, about seven in ten now take a free or paused place, where six did. They lose it within two seconds. Mains pitches aren't affected.
-- **Is the balance right between rules 13 and 14?** After a pause, any sound stands out, and after a stall a hum mustn't. Each rule gives a little for the other. In trials, about one stall in 4,000 was taken for a pause where as much silence wasn't, all of them running from the dip between two syllables into the next. And keys over a 100 or 120 Hz hum passed for a syllable after about one in 750 of a speaker's stalls.
-
 ## Rules that must always hold
 1. I never hear my own input in my mix.
 2. While I'm muted I contribute nothing, and what I said then is never played later.
@@ -12,14 +7,14 @@
 4. Somebody else's stall delays my audio by no more than the allowance, however long or often they stall.
 5. I never hear more speakers at once than the limit, counting those who are fading.
 6. The notices tell me exactly who has a place, even through a stall, and nobody else is ever heard.
-7. Typing and steady hum don't take the floor from somebody who is talking. The exceptions are keys that ring for long, and a hum that keeps cutting out or swells at a vowel's pitch. The first open question has a case where this doesn't hold yet.
+7. Typing and steady hum don't take the floor from somebody who is talking. The exceptions are keys that ring for long, and a hum that keeps cutting out, swells at a vowel's pitch, or starts within 300 ms of a word from the same microphone.
 8. None of my samples is ever played twice, or out of order.
 9. While I have the floor, only quiet frames of mine are skipped, unless my buffer overflows.
 10. My lead-in never makes me later by more than `lead_in_ms`, and never delays anybody else.
 11. While I'm a chair and am speaking, nobody takes my place from me.
 12. The rules for chairs don't affect a meeting that has never had one.
-13. Missing frames costs me my place no sooner than a pause of that length would, give or take 20 ms.
-14. Silence never earns the floor, and my speech before a stall doesn't make silence or noise after it count as speech.
+13. Missing frames costs me my place no sooner than a pause of that length would, give or take 20 ms. The rare exception is a stall that runs from the dip between two syllables to late in the next one.
+14. Silence never earns the floor, and my speech before a stall doesn't make silence or noise after it count as speech. The exceptions are the first moments of a noise after a stall so short that the syllable runs on, and, rarely, keys over a 100 or 120 Hz hum.
 15. A sound of one pitch, from 45 Hz up, that starts at full level and never changes, loses any place within two seconds, at any sample rate.
 
 ## Other rules

@@ -124,7 +124,7 @@ Calls:
 
 - Telling speech from noise, and so that anybody is heard, and how long a pause may last. The tests use made-up voices from 70 Hz up, hum that starts, beats or rumbles, and even and uneven keys, so try it on your own recordings.
 - That an unchanging buzz or whine, from 45 Hz up and at any sample rate, loses a place within two seconds, and doesn't interrupt.
-- That a stall costs a place no sooner than a pause would, that silence or noise after one isn't speech, and that somebody with no place has to speak again after one. [NOTES.md](NOTES.md) has the rare exceptions.
+- That a stall costs a place no sooner than a pause would, that silence or noise after one isn't speech, and that somebody with no place has to speak again after one. "Limits" has the rare exceptions.
 - That a lead-in is long enough to reach a turn's first sound.
 - Which of several rivals wins a place, which holder loses it, and that a stronger speaker does get to interrupt. That includes who gives way to a chair, and how soon.
 - That the rules for chairs don't affect a meeting with none.
@@ -137,6 +137,10 @@ Keys that ring for long can still pass for speech, and then hold a free place fo
 
 A chair needs no score to break in, so from a chair's microphone those noises can interrupt even a strong speaker. So can a hum of about 65 Hz or more that starts within 300 ms of the chair's last word, or that takes a second or two to come up, as a fan's does, for up to 0.8 s.
 
+- A hum that starts within 300 ms of a word counts toward the half second, as a second word would. So a chair's "yes", and then a 100 Hz hum 250 ms later, breaks in.
+- A sudden hum from about 62 to 90 Hz starts just as a deep voice does. About seven in ten take a free or paused place, and lose it within two seconds.
+- About one stall in 4,000 is taken for a pause where as much silence isn't. Those stalls run from the dip between two syllables to late in the next one.
+- Keys over a 100 or 120 Hz hum pass for a syllable after about one in 750 of a speaker's stalls.
 - A chair's remark of half a second or less isn't heard over a full floor, and only the end of a slightly longer one is.
 - A fade that makes room for a chair can be reversed, so with a `fade_ms` near 1,000, a chair can wait for many seconds.
 - Somebody who starts sending while a frame is held for another, or whose clock is slow, has less of the allowance left. A slight delay can then make them miss frames.

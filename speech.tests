@@ -154,6 +154,11 @@ fn ms_until(wanted: Activity, voice: [i16], start: Int, end: Int, is_stall: Bool
   voice.size / 8 - start
 }
 
+// A few inputs in 10,000 are known to fail this, so a long `stet test --for` may draw one. They're
+// stalls of about 220 to 245 ms that start in the dip between two syllables, where `cut` is about
+// 135 to 170, and end within 25 ms of the next dip. One is pitch = 141, cut = 166, length = 224.
+// What's left of that syllable is made out after silence, but not after a stall. README.md gives
+// this as a limit.
 test "a stall ends speech no sooner than a pause would, give or take 20 ms" (
   pitch: VoicePitch,
   cut: u8,
