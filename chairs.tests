@@ -1,8 +1,8 @@
 // Tests how a chair gets and keeps the floor. C is the chair, and B listens.
 
 import ./options { Options }
-import ./signals { hum, silence, talk, together, typing, uneven_typing }
-import ./standup { Standup, a, c, d, e, frames, one_place, rate, talks, unopposed, widened }
+import ./signals { hum, hum_level, silence, talk, together, typing, uneven_typing, widened }
+import ./standup { Standup, a, c, d, e, frames, one_place, rate, talks, unopposed }
 
 // Whether `heard` is `sound`, with a gain that moves evenly from one level to another.
 fn is_faded(heard: [i16], sound: [i16], from: Int, to: Int) -> Bool {
@@ -87,8 +87,7 @@ test "a chair who goes on after a pause needs another half second" {
 }
 
 test "a hum that follows a chair's pause doesn't break in" {
-  // This is -30 dBFS.
-  noise = widened(hum(2000, 2460.0, each(100.0, 120.0)))
+  noise = widened(hum(2000, hum_level(dbfs: -30.0), each(100.0, 120.0)), rate)
   input = talks(200, 300, pitch: 170.0) + silence(600, rate) + noise
   call = Standup([(a, talks(0, 560)), (c, input)]).until(560)
   expect call.notices[3..] == [(331, "C left"), (331, "A took")]
@@ -103,9 +102,9 @@ test "a chair's two words with a pause between them don't break in" {
 
 test "a chair's typing, hum or single word doesn't break in" {
   noise = match each(0..4) {
-    0 => widened(typing(3000))
-    1 => widened(uneven_typing(3000, 1))
-    2 => widened(hum(3000))
+    0 => widened(typing(3000), rate)
+    1 => widened(uneven_typing(3000, 1), rate)
+    2 => widened(hum(3000), rate)
     else => talks(0, 15)
   }
 
@@ -162,7 +161,7 @@ test "a co-host waits until the chair pauses, and then comes before a louder voi
 test "a chair who is muted or stalls loses the floor as anybody does" {
   (is_muted, late) = (each(true, false), each(0, 20))
   options = Options { ..one_place, lead_in_ms: u32(10 * late), quiet_level: 0 }
-  voice = together(talks(50), widened(hum(8000, 500.0)))
+  voice = together(talks(50), widened(hum(8000, level: 500.0), rate))
   var call = Standup([(c, voice), (a, talks(100))], options, each([c].list(), [])).until(200)
   if is_muted { call.mixer.mute(c) } else { call.senders.retain(id => id != c) }
 

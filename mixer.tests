@@ -1,4 +1,6 @@
-import ./signals { breath, hum, silence, talk, tone, typing, uneven_typing }
+import ./signals {
+  breath, faint, hum, loudest, silence, talk, tone, typing, uneven_typing, widened,
+}
 import ./speech { Detector }
 
 // A frame is 10 ms, the allowance 40 ms, and a fade 20 ms.
@@ -58,7 +60,7 @@ test "a speaker fades in, and fades out a second after they stop" {
 
 test "of many who talk at once, the strongest few are mixed" {
   var mixer = meeting(4, Options { ..narrowband, max_speakers: 2 })
-  inputs = [talk(500, 300.0), talk(500, pitch: 110.0), talk(500, 300.0), talk(500, pitch: 200.0)]
+  inputs = [talk(500, faint), talk(500, pitch: 110.0), talk(500, faint), talk(500, pitch: 200.0)]
   frames = mixer.play(inputs)
   expect frames.all(frame => frame.speakers.size <= 2)
   expect heard_by(frames, 0)[2000..] == signals.together(inputs[1], inputs[3])[2000..]
@@ -66,7 +68,7 @@ test "of many who talk at once, the strongest few are mixed" {
 }
 
 test "a near voice takes the only seat from a distant one, but not from an equal" {
-  (level, winner) = each((300.0, 1), (4000.0, 0))
+  (level, winner) = each((faint, 1), (4000.0, 0))
   var mixer = meeting(2, Options { ..narrowband, max_speakers: 1 })
   frames = mixer.play([talk(2000, level), silence(500) + talk(1500)])
   expect frames[49].speakers == [0] and frames[199].speakers == [u64(winner)]
@@ -75,16 +77,19 @@ test "a near voice takes the only seat from a distant one, but not from an equal
 test "noise that starts loudly doesn't take the only seat from a speaker" {
   var mixer = meeting(2, Options { ..narrowband, max_speakers: 1 })
   mixer.set_chair(1, each(false, true))
-  voice = talk(2000, each(300.0, 2000.0))
-  buzz = hum(1000, 32_000.0, each(50.0, 60.0, 100.0))
-  noise = silence(1000) + each(typing(1000, 32_000.0), buzz)
+  voice = talk(2000, each(faint, 2000.0))
+  buzz = hum(1000, loudest, each(50.0, 60.0, 100.0))
+  noise = silence(1000) + each(typing(1000, loudest), buzz)
   expect heard_by(mixer.play([voice, noise]), 1)[800..] == voice[800..]
 }
 
 test "a motor that's switched on doesn't cut off a quiet speaker" {
   (pitch, after_ms) = each((100.0, 150), (115.0, 3000))
   var mixer = meeting(2, Options { ..narrowband, max_speakers: 1 })
-  frames = mixer.play([talk(after_ms + 1000, 300.0), silence(after_ms) + hum(1000, 8000.0, pitch)])
+  frames = mixer.play([
+    talk(after_ms + 1000, faint),
+    silence(after_ms) + hum(1000, level: 8000.0, pitch: pitch),
+  ])
   expect notices_in(frames) == ["0 took_floor"]
 }
 
@@ -102,20 +107,23 @@ test "no hum interrupts a speaker, whenever it starts" (
   var mixer = meeting(2, Options { ..narrowband, frame_ms, max_speakers: 1 })
   mixer.set_chair(1, each(false, true))
   after_ms = 200 + 4 * Int(delay)
-  noise = silence(after_ms) + hum(1000, F64(each(hum_level, 32_000)), F64(pitch))
-  frames = mixer.play([talk(after_ms + 1000, F64(each(300, voice_level))), noise])
+  noise = silence(after_ms) + hum(1000, each(F64(hum_level), loudest), F64(pitch))
+  frames = mixer.play([talk(after_ms + 1000, each(faint, F64(voice_level))), noise])
   expect notices_in(frames) == ["0 took_floor"]
 }
 
 test "a motor that beats against mains hum doesn't keep a quiet speaker from being heard" {
   var mixer = meeting(2, Options { ..narrowband, max_speakers: 1 })
-  noise = signals.together(tone(3000, 8000.0, 120.0), tone(3000, 5600.0, 116.0))
-  expect notices_in(mixer.play([talk(3000, 300.0), noise])) == ["0 took_floor"]
+  noise = signals.together(
+    tone(3000, level: 8000.0, pitch: 120.0),
+    tone(3000, level: 5600.0, pitch: 116.0),
+  )
+  expect notices_in(mixer.play([talk(3000, faint), noise])) == ["0 took_floor"]
 }
 
 test "keys that pass for a syllable don't interrupt a quiet speaker" {
   var mixer = meeting(2, Options { ..narrowband, max_speakers: 1 })
-  frames = mixer.play([talk(369, 300.0), silence(9) + uneven_typing(360, 181)])
+  frames = mixer.play([talk(369, faint), silence(9) + uneven_typing(360, 181)])
   expect notices_in(frames) == ["0 took_floor"]
 }
 
@@ -132,7 +140,7 @@ test "speech is told from keys at any sample rate and frame length" {
   rate = each(16_000, 48_000, 192_000)
   frame_ms = each(1, 20, 120)
   var mixer = meeting(2, Options { sample_rate: u32(rate), frame_ms: u32(frame_ms) })
-  keys = uneven_typing(1200, 1).flat_map(sample => List.filled(rate / 8000, sample))
+  keys = widened(uneven_typing(1200, 1), rate)
   frames = mixer.play([talk(1200, rate: rate), keys])
   expect notices_in(frames) == ["0 took_floor"]
   expect frames[79 / frame_ms].speakers == [0]
@@ -328,7 +336,7 @@ test "the frames that a stream skips are still listened to for speech" {
 
 test "the pauses that a speaker skips are listened to once" {
   var mixer = meeting(1, Options { ..narrowband, lead_in_ms: 200 })
-  voice = talk(700) + hum(500, 100.0) + talk(300)
+  voice = talk(700) + hum(500, level: 100.0) + talk(300)
   _ = mixer.push(0, voice[..3200])
   _ = mixer.play([voice[3200..].list()])
   expect mixer.backlog_ms(0) == 40

@@ -1,16 +1,16 @@
 import random
 import ./signals {
-  breath, buzz, clink, hum, rumble, silence, talk, together, tone, typing, uneven_typing,
-  uneven_vowels, vowels,
+  breath, buzz, clink, hum, loudest, narrowband_rate, rumble, samples_in, silence, talk, together,
+  tone, typing, uneven_typing, uneven_vowels, vowels,
 }
 
 fn after(samples: [i16]) -> Detector {
-  var detector = Detector(8000)
+  var detector = Detector(narrowband_rate)
   detector.hear(samples)
   detector
 }
 
-fn ms_until_speech(samples: [i16], rate: SampleRate = 8000) -> Int? {
+fn ms_until_speech(samples: [i16], rate: SampleRate = narrowband_rate) -> Int? {
   var detector = Detector(rate), heard = 0
   for chunk in samples.chunks(rate / 100) {
     detector.hear(chunk)
@@ -23,12 +23,13 @@ fn ms_until_speech(samples: [i16], rate: SampleRate = 8000) -> Int? {
 
 test "a voice is noticed quickly, at any pitch, level and sample rate" {
   rate = each(8000, 11_025, 44_100, 48_000)
-  voice = talk(200, each(500.0, 30_000.0), each(80.0, 140.0, 230.0, 420.0), rate)
+  (level, pitch) = (each(500.0, 30_000.0), each(80.0, 140.0, 230.0, 420.0))
+  voice = talk(200, level, pitch, rate)
   expect ms_until_speech(silence(100, rate) + voice, rate) is some(ms) and 140 <= ms <= 180
 }
 
 test "typing isn't speech, however fast or loud" {
-  keys = typing(2000, each(2000.0, 32_000.0), each(3.0, 8.0, 14.0, 25.0))
+  keys = typing(2000, level: each(2000.0, loudest), keys_per_second: each(3.0, 8.0, 14.0, 25.0))
   expect ms_until_speech(silence(105) + keys) is none
 }
 
@@ -56,8 +57,8 @@ test "a voice from 70 Hz up is soon noticed, and is speaking for as long as it g
   seed: u16,
 ) {
   voice = uneven_vowels(4000, F64(each(pitch, 70, 80)), seed)
-  var detector = after(silence(100) + voice[..8 * 120])
-  for block in voice[8 * 120..].chunks(80) {
+  var detector = after(silence(100) + voice[..samples_in(120)])
+  for block in voice[samples_in(120)..].chunks(samples_in(10)) {
     expect detector.activity() == :speaking
     detector.hear(block)
   }
@@ -86,13 +87,13 @@ test "a low hum isn't speech, however its level wanders" (
 }
 
 test "a rumble that strays above its pitch isn't speech" {
-  expect ms_until_speech(rumble(2000, 732.0, 116.0, 8)) is none
+  expect ms_until_speech(rumble(2000, level: 732.0, pitch: 116.0, seed: 8)) is none
 }
 
 test "a cup, breath and a faint murmur aren't speech" {
   expect ms_until_speech(silence(100 + each(0..10)) + clink(500)) is none
   expect ms_until_speech(breath(3000)) is none
-  expect ms_until_speech(talk(1000, 50.0)) is none
+  expect ms_until_speech(talk(1000, level: 50.0)) is none
 }
 
 test "a hum that starts suddenly is soon ignored" {
@@ -138,10 +139,10 @@ test "a hum that comes back after a stall isn't speech" {
 // Counts from the start of a gap, which is a stall or else silence, to when a speaker's activity
 // first becomes `wanted`.
 fn ms_until(wanted: Activity, voice: [i16], start: Int, end: Int, is_stall: Bool) -> Int {
-  var detector = after(voice[..8 * start])
-  for ms in start..voice.size / 8 {
+  var detector = after(voice[..samples_in(start)])
+  for ms in start..voice.size / samples_in(1) {
     if ms >= end {
-      detector.hear(voice.chunk(ms, 8))
+      detector.hear(voice.chunk(ms, samples_in(1)))
     } else if is_stall {
       detector.stall(1ms)
     } else {
@@ -151,7 +152,7 @@ fn ms_until(wanted: Activity, voice: [i16], start: Int, end: Int, is_stall: Bool
     if detector.activity() == wanted { return ms - start }
   }
 
-  voice.size / 8 - start
+  voice.size / samples_in(1) - start
 }
 
 // A few inputs in 10,000 are known to fail this, so a long `stet test --for` may draw one. They're
@@ -192,36 +193,36 @@ test "speech before a stall doesn't make silence or noise after it count as spee
 }
 
 test "stalls don't make the hum behind a speaker count as speech" (pitch: VoicePitch, seed: u8) {
-  noise = hum(3100, 2000.0, F64(pitch))
-  var rng = random.new(seed), at = 8 * 1050
+  noise = hum(3100, level: 2000.0, pitch: F64(pitch))
+  var rng = random.new(seed), at = samples_in(1050)
   var detector = after(together(talk(1000) + silence(50), noise))
   for _ in 0..10 {
     ms = rng.between(1, 100)
     detector.stall(1ms * ms)
     pause = detector.since_speech
-    detector.hear(noise[at + 8 * ms..][..800])
+    detector.hear(noise[at + samples_in(ms)..][..samples_in(100)])
     expect detector.since_speech == pause + 100ms
-    at += 8 * ms + 800
+    at += samples_in(ms + 100)
   }
 }
 
 test "a stall doesn't make keys over a hum count as speech" {
   (seed, pitch) = (each(0..12), each(100.0, 120.0))
-  noise = together(hum(2000, 2000.0, pitch), uneven_typing(2000, seed))
+  noise = together(hum(2000, level: 2000.0, pitch: pitch), uneven_typing(2000, seed))
   var detector = after(together(talk(1000) + silence(100), noise)).after_stalling(50ms)
   pause = detector.since_speech
-  detector.hear(noise[8 * 1150..])
+  detector.hear(noise[samples_in(1150)..])
   expect detector.since_speech == pause + 850ms
 }
 
 test "a voice is heard over hum or typing" {
-  noise = each(hum(2000, 2000.0), typing(2000, 8000.0, 6.0))
+  noise = each(hum(2000, level: 2000.0), typing(2000, level: 8000.0, keys_per_second: 6.0))
   expect after(together(talk(2000), noise)).activity() == :speaking
 }
 
 test "long speech scores above a loud word, and near speech above distant" {
-  expect after(talk(2000)).score > 2 * after(talk(250, 30_000.0)).score
-  expect after(talk(2000)).score > 2 * after(talk(2000, 400.0)).score
+  expect after(talk(2000)).score > 2 * after(talk(250, level: 30_000.0)).score
+  expect after(talk(2000)).score > 2 * after(talk(2000, level: 400.0)).score
 }
 
 test "a speaker who stops is pausing, and then silent" {
@@ -244,7 +245,7 @@ test "speech is established after half a second, until its speaker pauses" {
 
 test "how the stream is divided makes no difference" {
   voice = talk(500)
-  var detector = Detector(8000)
+  var detector = Detector(narrowband_rate)
   for chunk in voice.chunks(each(1, 7, 333)) { detector.hear(chunk) }
   expect detector == after(voice)
 }

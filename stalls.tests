@@ -1,8 +1,8 @@
 // Tests what a speaker's missed frames do to their place.
 
 import ./options { Options }
-import ./signals { hum, silence, typing }
-import ./standup { Standup, a, c, d, frames, one_place, rate, talks, widened }
+import ./signals { hum, silence, typing, widened }
+import ./standup { Standup, a, c, d, frames, one_place, rate, talks }
 
 test "a late packet doesn't end a turn, and is played late at full volume" {
   options = Options { ..one_place, lead_in_ms: each(0, 200) }
@@ -36,7 +36,7 @@ test "losing one packet in fifty doesn't end a turn" {
 }
 
 test "a chair who comes back from a stall with silence or noise doesn't interrupt" {
-  noise = widened(each(silence(1500), typing(1500), hum(1500)))
+  noise = widened(each(silence(1500), typing(1500), hum(1500)), rate)
   input = talks(0, 392, pitch: 170.0) + noise
   options = Options { ..one_place, lead_in_ms: each(0, 200) }
   call = Standup([(c, input), (a, talks(100, 540))], options).until(312).losing(c, 392).until(540)

@@ -2,7 +2,7 @@
 
 import ./mixer { Mixer }
 import ./options { Options }
-import ./signals { silence, talk }
+import ./signals { silence, talk, talk_level }
 
 const names = ["A", "B", "C", "D", "E"]
 pub const a: u64 = 0
@@ -90,19 +90,12 @@ pub fn frames(sound: [i16], start: Int, end: Int) -> [i16] {
   sound[start * rate / 100..end * rate / 100]
 }
 
-// Talk in the frames from `start` to before `end`. Its level is an RMS, which is 10.8 dB below its
-// peak.
+// Talk in the frames from `start` to before `end`.
 pub fn talks(start: Int, end: Int = 800, dbfs: F64 = -20.0, pitch: F64 = 140.0) -> List<i16> {
-  peak = 32_768.0 * F64(10).pow((dbfs + 10.8) / 20.0)
-  silence(10 * start, rate) + talk(10 * (end - start), peak, pitch, rate)
+  silence(10 * start, rate) + talk(10 * (end - start), talk_level(dbfs), pitch, rate)
 }
 
 // The frame in which a voice takes a free place.
 pub fn unopposed(take voice: List<i16>) -> Int {
   Standup([(c, voice)], chairs: []).until(300).notices[0].0
-}
-
-// Brings an 8 kHz sound up to the meeting's rate.
-pub fn widened(sound: [i16]) -> List<i16> {
-  sound.flat_map(sample => List.filled(rate / 8000, sample))
 }

@@ -1,9 +1,8 @@
 // Tests which of a speaker's frames a listener hears, and when. A speaks, and B listens.
 
-import random
 import ./mixer { Mixer }
 import ./options { Options }
-import ./signals { hum, silence, talk, together }
+import ./signals { hiss, hum, silence, talk, together }
 
 const a: u64 = 0
 const b: u64 = 1
@@ -70,17 +69,14 @@ fn faded_in(sound: [i16]) -> List<i16> {
   List.filled_by(sound.size, i => i16(sound[i] * min((i + 1) * full.ceil_div(160), full) / full))
 }
 
-// No two frames of this are alike, so a test can tell which were played.
-fn hiss(ms: Int, level: Int) -> List<i16> {
-  var rng = random.new(3)
-  List.filled_by(8 * ms, _ => i16(rng.below(2 * level + 1) - level))
-}
-
 fn quiet(ms: Int) -> List<i16> { hiss(ms, 128) }
 
 // None of this is quiet. The talk begins in frame 40, and ends in frame 340.
 fn talk_over_hum() -> List<i16> {
-  together(silence(400) + talk(3000) + silence(1600), together(hum(5000, 500.0), hiss(5000, 20)))
+  together(
+    silence(400) + talk(3000) + silence(1600),
+    together(hum(5000, level: 500.0), hiss(5000, level: 20)),
+  )
 }
 
 test "a turn is heard from its lead-in to its fade-out, and the floor comes no later" {
@@ -105,7 +101,7 @@ test "a turn is heard from its lead-in to its fade-out, and the floor comes no l
 }
 
 test "a one-word answer is heard whole, hiss and all" {
-  six = hiss(70, 600) + talk(170)
+  six = hiss(70, level: 600) + talk(170)
   var call = Call(silence(1000) + six + silence(760))
   call.play_until(200)
   expect call.heard.filter(sample => sample != 0) == six.filter(sample => sample != 0)
@@ -128,7 +124,7 @@ test "a lead-in doesn't move another speaker's samples" {
 }
 
 test "a lead-in doesn't reach back across a mute, which throws away what's unheard" {
-  var call = Call(hum(1010, 500.0) + talk(1990))
+  var call = Call(hum(1010, level: 500.0) + talk(1990))
   for end in [100, 150] {
     call.play_until(end)
     call.mixer.mute(a)
@@ -172,7 +168,7 @@ test "an overflow during a turn drops none of the lead-in" {
 }
 
 test "a lead-in has the frames that were passed over to catch up before the turn" {
-  var call = Call(hum(300, 500.0) + talk_over_hum())
+  var call = Call(hum(300, level: 500.0) + talk_over_hum())
   call.play_until(100, ahead: 40)
 
   // From frame 49, two of A's frames go by in each.
@@ -212,7 +208,8 @@ test "a stall that the lead-in covers still counts as a pause" {
 }
 
 test "a lead-in doesn't reach back across a frame that was missed in the turn before" {
-  var call = Call(together(silence(400) + talk(1000) + silence(1000) + talk(600), hum(3000, 500.0)))
+  var call =
+    Call(together(silence(400) + talk(1000) + silence(1000) + talk(600), hum(3000, level: 500.0)))
   call.play_until(238)
   call.pull_until(239)
   call.play_until(300)
@@ -227,7 +224,7 @@ fn Call.spans(self, ranges: [(Int, Int)]) -> List<i16> {
 }
 
 // A hiss and then talk, with no quiet frame. After quiet, it takes the floor 12 frames in.
-fn words(ms: Int) -> List<i16> { hiss(80, 600) + talk(ms - 80) }
+fn words(ms: Int) -> List<i16> { hiss(80, level: 600) + talk(ms - 80) }
 
 test "a speaker makes up their lead-in in the pauses, and 60 ms of each is played" {
   var call =
@@ -296,7 +293,7 @@ test "after a long stall, a speaker catches up in the pauses until the allowance
 }
 
 test "a speaker with large packets makes up their lead-in, and skips no more" {
-  var input = hum(480, 500.0)
+  var input = hum(480, level: 500.0)
   for _ in 0..21 { input += talk(300) + quiet(200) }
 
   var call = Call(input)

@@ -2,27 +2,28 @@
 
 import math { pi }
 import ./options { Options }
-import ./signals { buzz, silence, talk, tone, vowels }
+import ./signals { buzz, silence, talk, talk_level, tone, vowels }
 import ./standup { Standup, a, c, d, one_place }
 
 test "a deep voice keeps the floor against a fainter one" {
   rate = each(8000, 48_000)
   deep = vowels(30_000, 70.0, (730.0, 1090.0), rate)
-  faint = silence(3000, rate) + talk(27_000, 1136.0, 170.0, rate)
+  faint = silence(3000, rate) + talk(27_000, talk_level(dbfs: -40.0), 170.0, rate)
   options = Options { ..one_place, sample_rate: u32(rate) }
   call = Standup([(a, deep), (d, faint)], options, each([a].list(), []))
   expect call.until(3000).story() == ["A took"]
 }
 
 test "a chair's steady buzz or whine doesn't keep a place, or interrupt" {
-  (rate, second) = match each(0..3) {
-    0 => (48_000, buzz(1000, 120.0, 91.0, 87, 0.0, 48_000))
-    1 => (48_000, buzz(1000, 180.0, 87.0, 44, pi / 2.0, 48_000))
-    else => (44_100, tone(1000, 6000.0, 4002.0, 44_100))
+  (kind, rate) = each((0, 48_000), (1, 48_000), (2, 44_100))
+  second = match kind {
+    0 => buzz(1000, level: 120.0, pitch: 91.0, harmonics: 87, phase: 0.0, rate: rate)
+    1 => buzz(1000, level: 180.0, pitch: 87.0, harmonics: 44, phase: pi / 2.0, rate: rate)
+    else => tone(1000, level: 6000.0, pitch: 4002.0, rate: rate)
   }
 
   noise = List.filled(30, second).flat_map(part => part)
-  voice = talk(30_000, 11_362.0, rate: rate)
+  voice = talk(30_000, talk_level(dbfs: -20.0), rate: rate)
   options = Options { ..one_place, sample_rate: u32(rate) }
   early = Standup([(c, noise), (a, silence(3000, rate) + voice)], options).until(3000)
   expect early.notices.filter(notice => notice.0 > 200) == [(304, "A took")]
