@@ -1,20 +1,20 @@
 // Tests which sounds get and keep the floor in a whole meeting.
 
 import math { pi }
+import ./meetings { Meeting, a, c, d, one_seat }
 import ./options { Options }
 import ./signals { buzz, silence, talk, talk_level, tone, vowels }
-import ./standup { Standup, a, c, d, one_place }
 
 test "a deep voice keeps the floor against a fainter one" {
   rate = each(8000, 48_000)
   deep = vowels(30_000, 70.0, (730.0, 1090.0), rate)
   faint = silence(3000, rate) + talk(27_000, talk_level(dbfs: -40.0), 170.0, rate)
-  options = Options { ..one_place, sample_rate: u32(rate) }
-  call = Standup([(a, deep), (d, faint)], options, each([a].list(), []))
-  expect call.until(3000).story() == ["A took"]
+  options = Options { ..one_seat, sample_rate: u32(rate) }
+  meeting = Meeting([(a, deep), (d, faint)], options, each([a].list(), []))
+  expect meeting.until(3000).story() == ["A took"]
 }
 
-test "a chair's steady buzz or whine doesn't keep a place, or interrupt" {
+test "a chair's steady buzz or whine doesn't keep a seat, or interrupt" {
   (kind, rate) = each((0, 48_000), (1, 48_000), (2, 44_100))
   second = match kind {
     0 => buzz(1000, level: 120.0, pitch: 91.0, harmonics: 87, phase: 0.0, rate: rate)
@@ -24,11 +24,11 @@ test "a chair's steady buzz or whine doesn't keep a place, or interrupt" {
 
   noise = List.filled(30, second).flat_map(part => part)
   voice = talk(30_000, talk_level(dbfs: -20.0), rate: rate)
-  options = Options { ..one_place, sample_rate: u32(rate) }
-  early = Standup([(c, noise), (a, silence(3000, rate) + voice)], options).until(3000)
-  expect early.notices.filter(notice => notice.0 > 200) == [(304, "A took")]
-  expect early.heard[306 * rate / 100..] == voice[6 * rate / 100..27 * rate]
+  options = Options { ..one_seat, sample_rate: u32(rate) }
+  early = Meeting([(c, noise), (a, silence(3000, rate) + voice)], options).until(3000)
+  expect early.notices().filter(notice => notice.0 > 200) == [(304, "A took")]
+  expect early.heard(306, 3000) == early.said(a, 306, 3000)
 
-  late = Standup([(c, silence(2000, rate) + noise), (a, voice)], options).until(3000)
+  late = Meeting([(c, silence(2000, rate) + noise), (a, voice)], options).until(3000)
   expect late.story() == ["A took"]
 }
