@@ -111,6 +111,11 @@ pub fn Meeting.story(self, start: Int = 0) -> List<Text> {
   @notices().filter(notice => notice.0 >= start).map(notice => notice.1)
 }
 
+// The numbers of the frames that had a notice, such as "A took".
+pub fn Meeting.when(self, notice: Str) -> List<Int> {
+  @notices().filter(other => other.1 == notice).map(other => other.0)
+}
+
 // What a listener heard in some frames, or in all of them.
 pub fn Meeting.heard(self, start: Int = 0, end: Int? = none, listener: u64 = b) -> List<i16> {
   var samples = List<i16>()
