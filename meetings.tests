@@ -5,7 +5,7 @@
 
 import ./mixer { Frame, Mixer }
 import ./options { Options }
-import ./signals { samples_in, silence, talk, talk_level }
+import ./signals { narrowband_rate, samples_in, silence, talk, talk_level }
 
 pub const a: u64 = 0
 pub const b: u64 = 1
@@ -15,6 +15,11 @@ pub const e: u64 = 4
 
 pub const default_rate = 48_000
 pub const one_seat = Options { max_speakers: 1 }
+
+// As by default, a frame is 10 ms, the allowance 40 ms, and a fade 20 ms.
+pub const narrowband = Options { sample_rate: narrowband_rate }
+
+pub type FrameMs = u32 where 1 <= it <= 120
 
 pub data Meeting {
   mixer: Mixer,
@@ -90,6 +95,12 @@ fn Meeting.run(take self, end: Int, stalled: u64?) -> Meeting {
     @pulled.push(frame)
   }
 
+  self
+}
+
+// Pulls every frame that's ready by `now`, while nobody pushes anything.
+pub fn Meeting.idle_until(take self, now: Duration) -> Meeting {
+  while @mixer.pull(now) is some(frame) { @pulled.push(frame) }
   self
 }
 

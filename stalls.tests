@@ -1,8 +1,63 @@
-// Tests what a speaker's missed frames do to their seat.
+// Tests what somebody's missed frames do to the meeting, and to their seat.
 
-import ./meetings { Meeting, a, c, d, default_rate, one_seat, talks }
+import ./meetings { FrameMs, Meeting, a, b, c, d, default_rate, narrowband, one_seat, talks }
 import ./options { Options }
-import ./signals { hum, silence, typing, widened }
+import ./signals { breath, hum, samples_in, silence, talk, typing, uneven_typing, widened }
+
+test "a stall holds the meeting up for the allowance, and only once" {
+  var meeting = Meeting([(a, []), (b, [])], narrowband).until(1)
+  _ = meeting.push(a, frames: 20)
+  expect meeting.mixer.ready_at() == 60ms and meeting.mixer.pull(59_999us) is none
+
+  meeting = meeting.idle_until(60ms)
+  expect meeting.heard(start: 1, listener: each(a, b)) == silence(50)
+  expect meeting.mixer.ready_at() == 70ms
+}
+
+test "a speaker is heard again straight after a stall" {
+  var meeting = Meeting([(a, talk(600))], narrowband).until(30).idle_until(400ms)
+  expect meeting.heard(start: 30) == silence(100)
+  meeting = meeting.until(70)
+  expect meeting.heard(40, 70) == meeting.said(a, 30, 60)
+}
+
+test "there's no notice of a stall until it has lasted a second" {
+  meeting = Meeting([(a, talk(120))], narrowband).until(12).idle_until(3s)
+  expect meeting.notices()[1..] == [(114, "A left")]
+}
+
+test "a speaker who finished before a stall doesn't get the floor back by typing" {
+  input = talk(500) + silence(50) + typing(1520)
+  meeting = Meeting([(a, input)], narrowband).until(55).idle_until(1s).until(252)
+  expect meeting.story(start: 100) == ["A left"] and meeting.heard(152, 252) == silence(1000)
+}
+
+test "a speaker whose line dropped in mid-word doesn't get the floor back by typing" {
+  meeting = Meeting([(a, talk(620) + typing(1500))], narrowband).until(62).idle_until(10s)
+  expect meeting.until(1150).story(start: 1000) == []
+}
+
+// A sends the whole frames of `before`, stalls until two seconds in, and then sends `after`.
+fn story_after_stall(frame_ms: FrameMs, before: [i16], after: [i16]) -> List<Text> {
+  frame_size = samples_in(frame_ms)
+  supplied = before.size / frame_size
+  input = before[..supplied * frame_size] + after
+  meeting = Meeting([(a, input)], Options { ..narrowband, frame_ms }).until(supplied).idle_until(2s)
+  start = meeting.pulled.size
+  meeting.until(start + after.size / frame_size).story(start)
+}
+
+test "after a stall that outlasts a turn, earlier speech earns nothing" (
+  frame_ms: FrameMs,
+  cut: u8,
+  seed: u8,
+) {
+  ms = each(0, 500) + Int(cut)
+  noise = each(silence(360), typing(360), uneven_typing(360, seed), breath(360))
+  expect story_after_stall(frame_ms, talk(ms), noise)
+    == story_after_stall(frame_ms, silence(ms), noise)
+  expect story_after_stall(frame_ms, talk(ms), talk(360)) == ["A took"]
+}
 
 test "a late packet doesn't end a turn, and is played late at full volume" {
   options = Options { ..one_seat, lead_in_ms: each(0, 200) }

@@ -1,10 +1,10 @@
 // Tests which of a speaker's frames a listener hears, and when. A speaks, and B listens.
 
-import ./meetings { Meeting, a, d }
+import ./meetings { Meeting, a, d, narrowband }
 import ./options { Options }
-import ./signals { hiss, hum, narrowband_rate, samples_in, silence, talk, together }
+import ./signals { hiss, hum, samples_in, silence, talk, together }
 
-const usual = Options { sample_rate: narrowband_rate, lead_in_ms: 200 }
+const usual = Options { ..narrowband, lead_in_ms: 200 }
 const frame_size = samples_in(10)
 
 fn quiet(ms: Int) -> List<i16> { hiss(ms, level: 128) }
