@@ -26,6 +26,21 @@ test "a chair breaks in after half a second, with the usual fades and lead-in" {
   expect meeting.heard(t + 50, t + 52) == meeting.faded_out(alone.heard(t + 50, t + 52))
 }
 
+test "with no fade, one frame of silence comes between a speaker and a chair" {
+  inputs = [(a, talks(0, 400)), (c, talks(200, 400, pitch: 170.0))].list()
+  meeting = Meeting(inputs, Options { ..one_seat, fade_ms: 0 }).until(400)
+  expect meeting.notices() == [(4, "A took"), (255, "A left"), (255, "C took")]
+  expect meeting.heard(4, 400)
+    == meeting.said(a, 4, 254) + silence(10, default_rate) + meeting.said(c, 255, 400)
+}
+
+test "of two chairs who begin together, the louder gets the seat, or else the first to join" {
+  (dbfs, taking) = each((-20.0, "C took"), (-40.0, "D took"))
+  (first, second) = (talks(200, dbfs: dbfs, pitch: 170.0), talks(200, pitch: 170.0))
+  meeting = Meeting([(a, talks(0)), (c, first), (d, second)], chairs: [c, d]).until(800)
+  expect meeting.notices() == [(4, "A took"), (256, "A left"), (256, taking)]
+}
+
 // The half second has to end in a syllable, so it's a frame or two longer for some voices.
 test "a chair breaks in just when a much stronger voice would" {
   voice = talks(200, 300, pitch: each(110.0, 140.0, 200.0, 230.0))
@@ -94,6 +109,18 @@ test "a chair's two words with a pause between them don't break in" {
   meeting = Meeting([(a, talks(0, 450)), (c, input)]).until(450)
   expect meeting.story() == ["A took"]
     and meeting.heard() == Meeting([(a, talks(0, 450))]).until(450).heard()
+}
+
+test "a gap that's shorter than a pause counts toward a chair's half second" {
+  words = talks(200, 225, pitch: 170.0) + talks(25, 50, pitch: 170.0)
+  meeting = Meeting([(a, talks(0, 450)), (c, words)]).until(450)
+  expect meeting.notices()[1..]
+    == [(256, "A left"), (256, "C took"), (307, "C left"), (307, "A took")]
+}
+
+test "a chair who talks for just half a second doesn't break in" {
+  meeting = Meeting([(a, talks(0, 450)), (c, talks(200, 250, pitch: 170.0))]).until(450)
+  expect meeting.story() == ["A took"]
 }
 
 test "a chair's typing, hum or single word doesn't break in" {

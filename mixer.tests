@@ -1,4 +1,4 @@
-import ./meetings { FrameMs, Meeting, a, b, d, e, narrowband }
+import ./meetings { FrameMs, Meeting, a, b, d, default_rate, e, narrowband, one_seat, talks }
 import ./signals {
   faint, hum, loudest, narrowband_rate, samples_in, silence, talk, together, tone, typing,
   uneven_typing, widened,
@@ -147,6 +147,18 @@ test "a participant gets mixes from joining until leaving" {
   expect meeting.idle_until(10ms).pulled[0].mixes.map(mix => mix.listener) == [b, d, e]
 }
 
+test "a caller who pulls late gets every frame, for whoever is connected then" {
+  var meeting = Meeting([(a, [])])
+  meeting.leave(a)
+  meeting.join(d)
+  meeting = meeting.idle_until(1s)
+  expect meeting.pulled.size == 100 and meeting.notices() == []
+  expect meeting.mixer.ready_at() == 1010ms
+
+  mixes = [b, d].map(listener => Mix { listener, samples: List.filled(480, i16(0)) })
+  expect meeting.pulled.all(frame => frame.mixes == mixes)
+}
+
 test "a reused id inherits neither samples nor the floor" {
   var meeting = Meeting([(a, talk(300) + hum(300))], narrowband).until(30)
   _ = meeting.mixer.push(a, talk(300))
@@ -208,6 +220,15 @@ test "there's a notice when a speaker leaves or is muted" {
   var meeting = Meeting([(a, talk(250))], narrowband).until(25)
   if each(true, false) { meeting.leave(a) } else { meeting.mixer.mute(a) }
   expect meeting.idle_until(300ms).notices()[1..] == [(25, "A left")]
+}
+
+test "a speaker who is muted, and earns the floor back within a frame, fades in with no notice" {
+  var meeting = Meeting([(a, talks(0, 120))], Options { ..one_seat, frame_ms: 120 }).until(4)
+  meeting.mixer.mute(a)
+  meeting.mixer.unmute(a)
+  meeting = meeting.until(10)
+  expect meeting.notices() == [(0, "A took")]
+  expect meeting.heard(4, 10) == meeting.faded_in(meeting.said(a, 4, 10))
 }
 
 fn Mixer.backlog_ms(self, id: ParticipantId) -> Int {

@@ -70,6 +70,13 @@ test "a late packet doesn't end a turn, and is played late at full volume" {
   }
 }
 
+test "a fade goes on while its speaker has nothing to play" {
+  options = Options { ..one_seat, fade_ms: 100, allowance_ms: 0 }
+  meeting = Meeting([(a, talks(0, 200))], options).until(6).losing(a, 16).until(200)
+  expect meeting.notices() == [(4, "A took")]
+  expect meeting.heard(6, 200) == silence(100, default_rate) + meeting.said(a, 16, 200)
+}
+
 test "a mute or a leave during a stall cuts a speaker off at once" {
   var meeting =
     Meeting([(a, talks(0, 320)), (d, talks(100, 320, pitch: 170.0))]).until(312).losing(a, 314)

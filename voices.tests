@@ -1,7 +1,7 @@
 // Tests which sounds get and keep the floor in a whole meeting.
 
 import math { pi }
-import ./meetings { Meeting, a, c, d, one_seat }
+import ./meetings { Meeting, a, c, d, default_rate, one_seat, talks }
 import ./options { Options }
 import ./signals { buzz, silence, talk, talk_level, tone, vowels }
 
@@ -12,6 +12,13 @@ test "a deep voice keeps the floor against a fainter one" {
   options = Options { ..one_seat, sample_rate: u32(rate) }
   meeting = Meeting([(a, deep), (d, faint)], options, each([a].list(), []))
   expect meeting.until(3000).story() == ["A took"]
+}
+
+test "a held note is heard for a while, and then loses the floor for good" {
+  note = tone(4000, level: 6000.0, pitch: 440.0, rate: default_rate)
+  meeting = Meeting([(a, talks(0, 100) + note)]).until(600)
+  expect meeting.notices() == [(4, "A took"), (214, "A left")]
+  expect meeting.heard(100, 212) == meeting.said(a, 100, 212)
 }
 
 test "a chair's steady buzz or whine doesn't keep a seat, or interrupt" {
