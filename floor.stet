@@ -17,7 +17,7 @@ pub data Bid {
   is_chair: Bool = false,
 }
 
-// A place on the floor, with its speaker's fade in the current frame.
+// One speaker's hold on the floor, with their fade in the current frame.
 pub data Seat { speaker: ParticipantId, fade: Fade }
 
 fn Seat.is_leaving(self) -> Bool { @fade.step < 0 }

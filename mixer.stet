@@ -58,7 +58,7 @@ pub type Mixer {
     every anyone: ParticipantId {
       @is_flowing(anyone) == (old self).is_flowing(anyone)
         and @time_behind(anyone) == (old self).time_behind(anyone)
-        and @has_floor(anyone) == (old self).has_floor(anyone)
+        and @had_seat(anyone) == (old self).had_seat(anyone)
         and @quiet_time(anyone) == (old self).quiet_time(anyone)
     }
   }
@@ -103,18 +103,18 @@ spec fn Mixer.time_behind(self, id: ParticipantId) -> Duration {
 }
 
 // Whether a participant was a speaker in the last frame, and hasn't been muted since.
-spec fn Mixer.has_floor(self, id: ParticipantId) -> Bool {
-  @streams.get(id) is some(stream) and stream.has_floor
+spec fn Mixer.had_seat(self, id: ParticipantId) -> Bool {
+  @streams.get(id) is some(stream) and stream.had_seat
 }
 
 spec fn Mixer.quiet_time(self, id: ParticipantId) -> Duration {
   if @streams.get(id) is some(stream) { stream.quiet_time } else { 0s }
 }
 
-// It takes sound to get a place, but not to keep one.
+// It takes sound to get a seat, but not to keep one.
 spec fn Mixer.will_bid(self, id: ParticipantId) -> Bool { @has_frame(id) or @floor.has_seat(id) }
 
-// What the detector will make of the next frame, for those who could have a place in it.
+// What the detector will make of the next frame, for those who could have a seat in it.
 spec fn Mixer.next_activity(self, id: ParticipantId) -> Activity {
   stream = @streams.get(id) else return :silent
   if @will_bid(id) {
@@ -160,7 +160,7 @@ spec fn others_are_unchanged(before: Mixer, after: Mixer, id: ParticipantId) -> 
   }
 }
 
-spec fn Mixer.others_are_quiet(self, id: ParticipantId) -> Bool {
+spec fn Mixer.others_have_only_zeros(self, id: ParticipantId) -> Bool {
   every other: ParticipantId {
     other == id or @is_muted(other) or every sample in @unplayed(other) { sample == 0 }
   }
@@ -229,7 +229,7 @@ export fn Mixer.mute(edit self, id: ParticipantId) fails RosterError {
   claim succeeds == @streams.has(id)
   claim if succeeds { @is_muted(id) and @unplayed(id).size == 0 }
   claim not @is_flowing(id) and @time_behind(id) == 0s
-  claim not @has_floor(id) and @quiet_time(id) == 0s
+  claim not @had_seat(id) and @quiet_time(id) == 0s
   claim if succeeds {
     @floor.seats == (old @floor).seats.filter(seat => seat.speaker != id)
   }
@@ -283,7 +283,7 @@ export fn Mixer.push(edit self, id: ParticipantId, samples: [i16]) -> Int fails 
 
   // A lead-in never reaches back across dropped samples, but a speaker keeps what they have of one.
   claim if succeeds {
-    if result == 0 or @has_floor(id) {
+    if result == 0 or @had_seat(id) {
       @lead_in(id) == (old self).lead_in(id)
     } else {
       @lead_in(id).size == 0
@@ -328,12 +328,12 @@ export fn Mixer.pull(edit self, now: Duration) -> Frame? {
   claim if result is some(frame) {
     every mix in frame.mixes {
       every i in 0..mix.samples.size {
-        if (old self).others_are_quiet(mix.listener) { mix.samples[i] == 0 }
+        if (old self).others_have_only_zeros(mix.listener) { mix.samples[i] == 0 }
       }
     }
   }
 
-  // A free place goes to somebody who is speaking, and to nobody else.
+  // A free seat goes to somebody who is speaking, and to nobody else.
   claim if result is not none {
     every id: ParticipantId {
       is_fair_to(id, (old self).next_activity(id), old @floor, @floor)
@@ -347,7 +347,7 @@ export fn Mixer.pull(edit self, now: Duration) -> Frame? {
     }
   }
 
-  // Nobody's turn is cut short unless another wants the place, and nobody who is speaking is cut
+  // Nobody's turn is cut short unless another wants the seat, and nobody who is speaking is cut
   // off by a sound that has only just begun.
   claim every id: ParticipantId {
     if (old @floor).is_up(id) and (old self).next_activity(id) is not :silent {
@@ -362,7 +362,7 @@ export fn Mixer.pull(edit self, now: Duration) -> Frame? {
     }
   }
 
-  // After half a second, a chair waits only for a fade, or while speaking chairs have every place.
+  // After half a second, a chair waits only for a fade, or while speaking chairs have every seat.
   claim if result is not none {
     every id: ParticipantId {
       if (old self).may_break_in(id) and not @floor.is_up(id) {
@@ -407,7 +407,7 @@ export fn Mixer.pull(edit self, now: Duration) -> Frame? {
   }
 
   // With a `lead_in_ms` of 0, a speaker's aren't skipped at all.
-  claim if result is some(frame) and not @plan.skips_pauses {
+  claim if result is some(frame) and not @plan.skips_quiet {
     every id in frame.speakers {
       if (old self).will_have_sound(id) {
         @unplayed(id).size == (old self).unplayed(id).size - @plan.frame_size
@@ -483,10 +483,10 @@ export fn Mixer.pull(edit self, now: Duration) -> Frame? {
 
   prove every mix in mixes {
     every i in 0..@plan.frame_size {
-      if (old self).others_are_quiet(mix.listener) { mix.samples[i] == 0 }
+      if (old self).others_have_only_zeros(mix.listener) { mix.samples[i] == 0 }
     }
   } by {
-    quiet_adds_nothing(old self, @floor.seats, mix.listener, i)
+    zeros_add_nothing(old self, @floor.seats, mix.listener, i)
   }
 
   speakers = @floor.speakers()
@@ -560,11 +560,11 @@ fn Mixer.bids(self) -> List<Bid> {
   }
 
   @streams.filter_map((speaker, stream) => {
-    has_place = @floor.is_seated(speaker)
-    if not stream.has_frame(@plan) and not has_place { return none }
+    has_seat = @floor.is_seated(speaker)
+    if not stream.has_frame(@plan) and not has_seat { return none }
     Bid {
       speaker,
-      activity: stream.detector.activity_for(has_place),
+      activity: stream.detector.activity_for(has_seat),
       score: stream.detector.score,
       is_established: stream.detector.is_established,
       is_chair: stream.is_chair,
@@ -615,8 +615,8 @@ fn Mixer.end_frame(edit self, speakers: [ParticipantId]) {
   for id, edit stream in @streams { stream.end_frame(@plan, speakers.has(id)) }
 }
 
-proof fn quiet_adds_nothing(mixer: Mixer, seats: [Seat], listener: ParticipantId, i: Int) {
-  claim if mixer.others_are_quiet(listener) {
+proof fn zeros_add_nothing(mixer: Mixer, seats: [Seat], listener: ParticipantId, i: Int) {
+  claim if mixer.others_have_only_zeros(listener) {
     seats.sum(seat => mixer.share(seat, listener, i)) == 0
   }
 }

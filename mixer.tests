@@ -49,7 +49,7 @@ test "noise that starts loudly doesn't take the only seat from a speaker" {
   expect meeting.heard(10, 200) == meeting.said(a, 10, 200)
 }
 
-test "a motor that's switched on doesn't cut off a quiet speaker" {
+test "a motor that's switched on doesn't cut off a faint speaker" {
   (pitch, after_ms) = each((100.0, 150), (115.0, 3000))
   ms = after_ms + 1000
   noise = silence(after_ms) + hum(1000, pitch: pitch)
@@ -75,12 +75,12 @@ test "no hum interrupts a speaker, whenever it starts" (
   expect meeting.until(ms / frame_ms).story() == ["A took"]
 }
 
-test "a motor that beats against mains hum doesn't keep a quiet speaker from being heard" {
+test "a motor that beats against mains hum doesn't keep a faint speaker from being heard" {
   noise = together(tone(3000, level: 8000.0, pitch: 120.0), tone(3000, level: 5600.0, pitch: 116.0))
   expect Meeting([(a, talk(3000, faint)), (b, noise)], contested).until(300).story() == ["A took"]
 }
 
-test "keys that pass for a syllable don't interrupt a quiet speaker" {
+test "keys that pass for a syllable don't interrupt a faint speaker" {
   keys = silence(9) + uneven_typing(360, 181)
   expect Meeting([(a, talk(369, faint)), (b, keys)], contested).until(36).story() == ["A took"]
 }
@@ -252,7 +252,7 @@ test "the frames that a stream skips are still listened to for speech" {
     == Detector(narrowband_rate).after_hearing(keys[..samples_in(1360)])
 }
 
-test "the pauses that a speaker skips are listened to once" {
+test "the quiet frames that a speaker skips are listened to once" {
   voice = talk(700) + hum(500, level: 100.0) + talk(300)
   mixer = after_burst(voice, Options { ..narrowband, lead_in_ms: 200 }).until(110).mixer
   expect mixer.backlog_ms(a) == 40
@@ -265,7 +265,7 @@ test "a speaker who is behind loses nothing" {
   expect meeting.heard(10, 100) == meeting.said(a, 10, 100)
 }
 
-test "packets as large as the buffer aren't taken for being behind" {
+test "packets as large as the buffer don't make a stream catch up" {
   var meeting = Meeting([(a, [])], narrowband)
   for packet in 1..=3 {
     expect meeting.push(a, frames: 50) == 0

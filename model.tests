@@ -25,7 +25,7 @@ type Person {
   past: List<PastFrame> = [],
   next: Int = 0,
 
-  has_floor: Bool = false,
+  has_seat: Bool = false,
   quiet_frames: Int = 0,
 }
 
@@ -59,13 +59,13 @@ fn Person.bid(edit self, speaker: u64) -> Bid? {
   } else {
     @detector.stall(1ms * @options.frame_ms)
     @run += 1
-    if not @has_floor { return none }
+    if not @has_seat { return none }
   }
 
   (score, is_established) = (@detector.score, @detector.is_established)
   Bid {
     speaker,
-    activity: @detector.activity_for(@has_floor),
+    activity: @detector.activity_for(@has_seat),
     score,
     is_established,
     is_chair: @is_chair,
@@ -73,7 +73,7 @@ fn Person.bid(edit self, speaker: u64) -> Bid? {
 }
 
 fn Person.play(edit self) -> List<i16> {
-  if not @has_floor {
+  if not @has_seat {
     earliest = @past.size - 1 - Int(@options.lead_in_ms / @options.frame_ms)
     while @next < earliest or @past[@next].run != @run { @next += 1 }
     @quiet_frames = 0
@@ -91,7 +91,7 @@ fn Person.catch_up(edit self) {
   least_behind = 8 * Int(@options.allowance_ms + @options.frame_ms)
   @ms_behind = if @waiting.size >= least_behind { @ms_behind + @options.frame_ms } else { 0 }
   is_overdue = @ms_behind >= @options.buffer_ms
-  if not @has_floor {
+  if not @has_seat {
     if is_overdue { @let_frame_go_by() }
     return
   }
@@ -124,7 +124,7 @@ fn Model.pull(edit self) -> List<i16> {
   }
 
   for id, edit person in @people {
-    person.has_floor = @floor.speakers().has(u64(id))
+    person.has_seat = @floor.speakers().has(u64(id))
     person.catch_up()
   }
 
@@ -148,11 +148,11 @@ fn any_options(edit rng: Rng) -> Options {
   }
 }
 
-// Some talk, and then a pause that's silent, quiet or humming.
+// Some talk, and then a gap that's silent, quiet or humming.
 fn any_phrase(edit rng: Rng) -> List<i16> {
   voice = talk(rng.below(900), F64(pick(edit rng, [400, 4000, 10_000])))
-  pause_ms = rng.below(300) + pick(edit rng, [0, 0, 850])
-  voice + tone(pause_ms, F64(pick(edit rng, [0, 100, 200])), 47.0)
+  gap_ms = rng.below(300) + pick(edit rng, [0, 0, 850])
+  voice + tone(gap_ms, F64(pick(edit rng, [0, 100, 200])), 47.0)
 }
 
 // Stands in for a participant's microphone and network.

@@ -24,10 +24,10 @@ pub data Options {
   buffer_ms: u32 = 500,
 
   // How far back a turn is heard from, up to 300 ms, rounded down to whole frames. Anything but 0
-  // also has a speaker who is behind catch up in their pauses.
+  // also has a speaker who is behind catch up by skipping quiet frames.
   lead_in_ms: u32 = 0,
 
-  // A frame is part of a pause if no sample is beyond plus or minus this. It's at most 32,767.
+  // A frame is quiet if no sample is beyond plus or minus this. It's at most 32,767.
   quiet_level: u32 = 128,
 }
 
@@ -75,7 +75,7 @@ pub data Plan {
   buffer_size: Size,
   buffer_time: Duration,
   lead_in_size: Size,
-  skips_pauses: Bool,
+  skips_quiet: Bool,
   quiet_level: QuietLevel,
 } where allowance >= 0s and lead_in_size % frame_size == 0
 
@@ -94,7 +94,7 @@ pub spec fn Plan.follows(self, options: Options) -> Bool {
     and @buffer_time == 1ms * options.buffer_ms
     and options.frame_ms > 0
     and @lead_in_size == @frame_size * (options.lead_in_ms / options.frame_ms)
-    and @skips_pauses == (options.lead_in_ms != 0)
+    and @skips_quiet == (options.lead_in_ms != 0)
     and @quiet_level == options.quiet_level
 }
 
@@ -122,7 +122,7 @@ pub fn Plan.new(options: Options) -> Plan fails BadOption {
     buffer_size: sample_rate * options.buffer_ms / 1000,
     buffer_time: Duration.from_ms(options.buffer_ms),
     lead_in_size: frame_size * (options.lead_in_ms / options.frame_ms),
-    skips_pauses: options.lead_in_ms > 0,
+    skips_quiet: options.lead_in_ms > 0,
     quiet_level,
   }
 }

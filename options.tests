@@ -8,10 +8,10 @@ test "times become sizes at the sample rate" {
 test "a lead-in is rounded down to whole frames, and there's none by default" {
   (lead_in_ms, frames) = each((5, 0), (200, 20), (209, 20), (300, 30))
   plan = Plan(Options { lead_in_ms: u32(lead_in_ms) })
-  expect plan.lead_in_size == 480 * frames and plan.skips_pauses
+  expect plan.lead_in_size == 480 * frames and plan.skips_quiet
 
   usual = Plan(default_options())
-  expect usual.lead_in_size == 0 and not usual.skips_pauses and usual.quiet_level == 128
+  expect usual.lead_in_size == 0 and not usual.skips_quiet and usual.quiet_level == 128
 }
 
 test "the ends of each range are accepted" {

@@ -117,10 +117,10 @@ pub fn Detector.activity(self) -> Activity {
   if @since_speech < longest_pause { :pausing } else { :silent }
 }
 
-// Speech from before a stall can keep a place, but can't win one.
-pub fn Detector.activity_for(self, has_place: Bool) -> Activity {
+// Speech from before a stall can keep a seat, but can't win one.
+pub fn Detector.activity_for(self, has_seat: Bool) -> Activity {
   has_spoken_since_stall = @stall_time == 0s and @since_speech < @since_stall
-  if has_place or has_spoken_since_stall { @activity() } else { :silent }
+  if has_seat or has_spoken_since_stall { @activity() } else { :silent }
 }
 
 // Takes in the stream's next samples.

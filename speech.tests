@@ -100,7 +100,7 @@ test "a hum that starts suddenly is soon ignored" {
   expect after(silence(500) + hum(1200, pitch: each(50.0, 60.0, 100.0))).activity() == :silent
 }
 
-// Half a second of speech, and a second's pause after it, free a place well within two seconds.
+// Half a second of speech, and a second's pause after it, free a seat well within two seconds.
 test "no unchanging sound is speech for over half a second, or is ever established" (
   drawn_rate: SampleRate,
   seed: u32,

@@ -6,8 +6,8 @@ import ./options { Plan }
 import ./sound { Fade }
 import ./speech { Detector }
 
-// This much of every pause is played, so that words don't run together.
-const shortest_pause = 60ms
+// This much of every run of quiet frames is played, so that words don't run together.
+const min_quiet_time = 60ms
 
 pub type Stream {
   pub readonly is_muted: Bool = false,
@@ -19,11 +19,11 @@ pub type Stream {
   pub readonly inbox: Inbox = Inbox(),
   pub readonly detector: Detector,
 
-  // How long more samples have been waiting than the allowance explains.
+  // How long `is_behind` has held at the end of every frame.
   pub readonly time_behind: Duration = 0s,
 
-  // Whether the stream had a place in the last frame.
-  pub readonly has_floor: Bool = false,
+  // Whether the stream had a seat in the last frame.
+  pub readonly had_seat: Bool = false,
 
   // With the floor, this is played before the inbox. Without it, it's where a turn would start.
   pub readonly lead_in: LeadIn = LeadIn(),
@@ -33,7 +33,7 @@ pub type Stream {
 }
   claim if @is_muted { @inbox.waiting().is_empty() and not @is_flowing }
   claim if @is_muted { @lead_in.contents().size == 0 }
-  claim @has_floor or @lead_in.size_before_gap == 0
+  claim @had_seat or @lead_in.size_before_gap == 0
 
 // All the samples that could still be played, in order.
 pub spec fn Stream.unplayed(self) -> [i16] { @lead_in.contents() + @inbox.contents() }
@@ -57,7 +57,7 @@ pub fn Stream.push(edit self, samples: [i16], plan: Plan) -> Int {
 
 fn Stream.mark_gap(edit self) {
   @lead_in.mark_gap()
-  if not @has_floor { @lead_in.forget_before_gap() }
+  if not @had_seat { @lead_in.forget_before_gap() }
 }
 
 // Forgets all the audio that the stream has had, so that none of it can be played after an unmute.
@@ -96,7 +96,7 @@ pub fn Stream.is_awaited(self, plan: Plan) -> Bool { @is_flowing and not @has_fr
 // missed frame.
 pub spec fn Stream.will_have_sound(self, plan: Plan) -> Bool {
   @inbox.contents().size >= plan.frame_size
-    or (@has_floor and @lead_in.contents().size >= plan.frame_size)
+    or (@had_seat and @lead_in.contents().size >= plan.frame_size)
 }
 
 // The detector hears the frame that goes by, and never the lead-in.
@@ -110,10 +110,10 @@ pub spec fn has_begun(before: Stream, after: Stream, plan: Plan) -> Bool {
   has_frame = before.inbox.contents().size >= plan.frame_size
   after.inbox.contents() == before.inbox.contents()
     and after.lead_in.contents()
-      == if has_frame or before.has_floor { before.lead_in.contents() } else { [] }
+      == if has_frame or before.had_seat { before.lead_in.contents() } else { [] }
     and after.lead_in.size_after_gap()
       == if has_frame { before.lead_in.size_after_gap() } else { 0 }
-    and after.has_floor == before.has_floor
+    and after.had_seat == before.had_seat
     and after.quiet_time == before.quiet_time
 }
 
@@ -141,13 +141,13 @@ pub spec fn is_quiet(samples: [i16], start: Int, end: Int, level: Int) -> Bool {
 }
 
 // Whether a stream has given up a frame, if it had one, and has skipped just what it should.
-pub spec fn has_moved_on(before: Stream, after: Stream, plan: Plan, has_floor: Bool) -> Bool {
-  is_behind = before.inbox.contents().size >= plan.allowance_size + 2 * plan.frame_size
-  time_behind = if is_behind { before.time_behind + plan.frame_time } else { 0s }
-  is_overdue = is_behind and time_behind >= plan.buffer_time
+pub spec fn has_moved_on(before: Stream, after: Stream, plan: Plan, has_seat: Bool) -> Bool {
+  stays_behind = before.inbox.contents().size >= plan.allowance_size + 2 * plan.frame_size
+  time_behind = if stays_behind { before.time_behind + plan.frame_time } else { 0s }
+  is_overdue = stays_behind and time_behind >= plan.buffer_time
   after.time_behind == time_behind
-    and after.has_floor == has_floor
-    and if has_floor {
+    and after.had_seat == has_seat
+    and if has_seat {
       has_played(before, after, plan, is_overdue)
     } else {
       has_gone_unheard(before, after, plan, is_overdue)
@@ -166,8 +166,8 @@ spec fn has_gone_unheard(before: Stream, after: Stream, plan: Plan, is_overdue: 
     and after.quiet_time == 0s
 }
 
-// With the floor, one frame is played. Once 60 ms of a pause has been, quiet frames are skipped
-// until the pause ends or the stream is no longer behind. With no frame to play, nothing is lost.
+// With the floor, one frame is played. Once 60 ms of quiet ones have been, the rest of that run is
+// skipped until the stream has caught up. With no frame to play, nothing is lost.
 spec fn has_played(before: Stream, after: Stream, plan: Plan, is_overdue: Bool) -> Bool {
   if not before.will_have_sound(plan) {
     return after.inbox.contents() == before.inbox.contents()
@@ -178,17 +178,18 @@ spec fn has_played(before: Stream, after: Stream, plan: Plan, is_overdue: Bool) 
   waiting = before.inbox.contents().size
   used = if waiting >= plan.frame_size { plan.frame_size } else { 0 }
   to_make_up = before.lead_in.contents().size + used - plan.frame_size
-  behind = to_make_up + if is_overdue { waiting - used - plan.allowance_size } else { 0 }
-  limit = if after.quiet_time >= 60ms { behind } else { 0 }
+  skippable = to_make_up + if is_overdue { waiting - used - plan.allowance_size } else { 0 }
+  limit = if after.quiet_time >= 60ms { skippable } else { 0 }
   skipped = before.unplayed().size - plan.frame_size - after.unplayed().size
 
-  is_pause = plan.skips_pauses and is_quiet(before.unplayed(), 0, plan.frame_size, plan.quiet_level)
-  pause_goes_on = is_quiet(after.unplayed(), 0, plan.frame_size, plan.quiet_level)
+  plays_quiet =
+    plan.skips_quiet and is_quiet(before.unplayed(), 0, plan.frame_size, plan.quiet_level)
+  next_is_quiet = is_quiet(after.unplayed(), 0, plan.frame_size, plan.quiet_level)
   unbroken = if used == 0 { 0 } else { before.lead_in.size_after_gap() + used }
-  after.quiet_time == if is_pause { before.quiet_time + plan.frame_time } else { 0s }
+  after.quiet_time == if plays_quiet { before.quiet_time + plan.frame_time } else { 0s }
     and 0 <= skipped <= limit
     and skipped % plan.frame_size == 0
-    and (skipped + plan.frame_size > limit or not pause_goes_on)
+    and (skipped + plan.frame_size > limit or not next_is_quiet)
     and after.lead_in.contents().size == max(to_make_up - skipped, 0)
     and after.lead_in.size_after_gap() == min(unbroken, after.lead_in.contents().size)
 }
@@ -201,42 +202,44 @@ pub spec fn skips_only_quiet(before: [i16], after: [i16], plan: Plan) -> Bool {
 }
 
 // Moves past the frame that was mixed. Part of a frame stays until the rest of it arrives.
-pub fn Stream.end_frame(edit self, plan: Plan, has_floor: Bool) {
+pub fn Stream.end_frame(edit self, plan: Plan, has_seat: Bool) {
   proved require @fits(plan) and (@has_frame(plan) or @lead_in.size_after_gap() == 0)
   claim is_tail(@inbox.contents(), (old @inbox).contents())
   claim is_tail(@unplayed(), (old self).unplayed())
-  claim if has_floor { skips_only_quiet((old self).unplayed(), @unplayed(), plan) }
-  claim has_moved_on(old self, self, plan, has_floor)
+  claim if has_seat { skips_only_quiet((old self).unplayed(), @unplayed(), plan) }
+  claim has_moved_on(old self, self, plan, has_seat)
   claim @fits(plan)
 
-  if has_floor { @end_played_frame(plan) } else { @end_unheard_frame(plan) }
+  if has_seat { @end_played_frame(plan) } else { @end_unheard_frame(plan) }
 
   // The burst after a stall, or a fast clock, would leave a stream late for good. So it skips every
-  // other frame while nobody can hear it, and only its pauses while they can.
-  @time_behind = if @has_frame_to_spare(plan) { @time_behind + plan.frame_time } else { 0s }
-  if has_floor {
-    if @quiet_time >= shortest_pause { @skip_pause(plan) }
-  } else if @is_behind(plan) {
+  // other frame while nobody can hear it, and only quiet ones while they can.
+  @time_behind = if @is_behind(plan) { @time_behind + plan.frame_time } else { 0s }
+  if has_seat {
+    if @quiet_time >= min_quiet_time { @skip_quiet_frames(plan) }
+  } else if @is_overdue(plan) {
     @detector.hear(@inbox.waiting()[..plan.frame_size])
     @move_to_lead_in(plan)
   }
 }
 
-fn Stream.has_frame_to_spare(self, plan: Plan) -> Bool {
+// Whether a whole frame more is waiting than the allowance explains.
+fn Stream.is_behind(self, plan: Plan) -> Bool {
   @inbox.waiting().size >= plan.allowance_size + plan.frame_size
 }
 
-// A large packet isn't mistaken for being behind, since it drains within the buffer's time.
-fn Stream.is_behind(self, plan: Plan) -> Bool {
-  @has_frame_to_spare(plan) and @time_behind >= plan.buffer_time
+// Whether the stream has been behind for so long that it has to catch up. A large packet doesn't do
+// that, since it drains within the buffer's time.
+fn Stream.is_overdue(self, plan: Plan) -> Bool {
+  @is_behind(plan) and @time_behind >= plan.buffer_time
 }
 
 fn Stream.end_played_frame(edit self, plan: Plan) {
-  @has_floor = true
+  @had_seat = true
   if not @can_play(plan) { return }
 
-  is_pause = plan.skips_pauses and starts_quiet(@frame_to_play(plan), plan)
-  @quiet_time = if is_pause { @quiet_time + plan.frame_time } else { 0s }
+  plays_quiet = plan.skips_quiet and starts_quiet(@frame_to_play(plan), plan)
+  @quiet_time = if plays_quiet { @quiet_time + plan.frame_time } else { 0s }
   if @has_lead_in(plan) {
     @lead_in.remove(plan.frame_size)
     if @has_frame(plan) { @move_to_lead_in(plan) }
@@ -247,7 +250,7 @@ fn Stream.end_played_frame(edit self, plan: Plan) {
 
 fn Stream.end_unheard_frame(edit self, plan: Plan) {
   @lead_in.forget_before_gap()
-  (@has_floor, @quiet_time) = (false, 0s)
+  (@had_seat, @quiet_time) = (false, 0s)
   if @has_frame(plan) { @move_to_lead_in(plan) }
 }
 
@@ -259,7 +262,7 @@ fn Stream.move_to_lead_in(edit self, plan: Plan) {
 }
 
 // Skips quiet frames for as long as the stream is late, making up its lead-in first.
-fn Stream.skip_pause(edit self, plan: Plan) {
+fn Stream.skip_quiet_frames(edit self, plan: Plan) {
   while starts_quiet(@lead_in.samples(), plan) {
     invariant lacks_only_quiet_frames(@lead_in.contents(), (old @lead_in).contents(), plan)
     invariant @lead_in.size_after_gap()
@@ -270,10 +273,14 @@ fn Stream.skip_pause(edit self, plan: Plan) {
 
   if @has_lead_in(plan) { return }
 
-  while @is_behind(plan) and starts_quiet(@inbox.waiting(), plan) {
+  while @is_overdue(plan) and starts_quiet(@inbox.waiting(), plan) {
     invariant lacks_only_quiet_frames(@inbox.contents(), (old @inbox).contents(), plan)
     invariant @inbox.contents().size
-      >= if (old self).is_behind(plan) { plan.allowance_size } else { (old @inbox).contents().size }
+      >= if (old self).is_overdue(plan) {
+        plan.allowance_size
+      } else {
+        (old @inbox).contents().size
+      }
 
     @detector.hear(@inbox.waiting()[..plan.frame_size])
     @inbox.remove(plan.frame_size)

@@ -140,7 +140,7 @@ fn spans(meeting: Meeting, ranges: [(Int, Int)]) -> List<i16> {
 // A hiss and then talk, with no quiet frame. After quiet, it takes the floor 12 frames in.
 fn words(ms: Int) -> List<i16> { hiss(80, level: 600) + talk(ms - 80) }
 
-test "a speaker makes up their lead-in in the pauses, and 60 ms of each is played" {
+test "a speaker makes up their lead-in in runs of quiet frames, and 60 ms of each is played" {
   input = quiet(1000) + words(500) + quiet(150) + words(350) + quiet(250) + words(250) + quiet(500)
   meeting = Meeting([(a, input)], usual).until(300)
   expect meeting.when("A took") == [112]
@@ -148,7 +148,7 @@ test "a speaker makes up their lead-in in the pauses, and 60 ms of each is playe
     == meeting.faded_in(spans(meeting, [(92, 97), (100, 155), (165, 205), (215, 299)]))
 }
 
-test "the part of a pause that's played is rounded up to whole frames" {
+test "the part of a quiet run that's played is rounded up to whole frames" {
   (frame_ms, played_ms) = each((1, 60), (25, 75), (100, 100))
   options = Options { ..usual, frame_ms: u32(frame_ms), lead_in_ms: 300 }
   meeting = Meeting([(a, silence(1000) + words(500))], options).until(1500 / frame_ms)
@@ -180,7 +180,7 @@ test "a lead-in stops short of what was played in a fade-out" {
   expect meeting.heard(308, 400) == meeting.faded_in(meeting.said(a, 301, 393))
 }
 
-test "after a long stall, a speaker catches up in the pauses until the allowance is left" {
+test "after a long stall, a speaker skips quiet frames until the allowance is left" {
   var input = quiet(1000) + words(1000) + quiet(300) + words(1700)
   for _ in 0..5 { input += quiet(200) + words(800) }
 
