@@ -201,7 +201,8 @@ pub spec fn skips_only_quiet(before: [i16], after: [i16], plan: Plan) -> Bool {
   is_quiet(before, plan.frame_size, before.size - after.size, plan.quiet_level)
 }
 
-// Moves past the frame that was mixed. Part of a frame stays until the rest of it arrives.
+// Moves past the frame that was mixed, which `has_seat` is about. Part of a frame stays until the
+// rest of it arrives.
 pub fn Stream.end_frame(edit self, plan: Plan, has_seat: Bool) {
   proved require @fits(plan) and (@has_frame(plan) or @lead_in.size_after_gap() == 0)
   claim is_tail(@inbox.contents(), (old @inbox).contents())
@@ -210,17 +211,13 @@ pub fn Stream.end_frame(edit self, plan: Plan, has_seat: Bool) {
   claim has_moved_on(old self, self, plan, has_seat)
   claim @fits(plan)
 
-  if has_seat { @end_played_frame(plan) } else { @end_unheard_frame(plan) }
+  if has_seat { @end_seated_frame(plan) } else { @end_unheard_frame(plan) }
+}
 
-  // The burst after a stall, or a fast clock, would leave a stream late for good. So it skips every
-  // other frame while nobody can hear it, and only quiet ones while they can.
+// The burst after a stall, or a fast clock, would leave a stream late for good. So once it's
+// overdue, it skips every other frame while nobody can hear it, and only quiet ones while they can.
+fn Stream.track_time_behind(edit self, plan: Plan) {
   @time_behind = if @is_behind(plan) { @time_behind + plan.frame_time } else { 0s }
-  if has_seat {
-    if @quiet_time >= min_quiet_time { @skip_quiet_frames(plan) }
-  } else if @is_overdue(plan) {
-    @detector.hear(@inbox.waiting()[..plan.frame_size])
-    @move_to_lead_in(plan)
-  }
 }
 
 // Whether a whole frame more is waiting than the allowance explains.
@@ -234,8 +231,14 @@ fn Stream.is_overdue(self, plan: Plan) -> Bool {
   @is_behind(plan) and @time_behind >= plan.buffer_time
 }
 
-fn Stream.end_played_frame(edit self, plan: Plan) {
+fn Stream.end_seated_frame(edit self, plan: Plan) {
   @had_seat = true
+  @remove_played_frame(plan)
+  @track_time_behind(plan)
+  if @quiet_time >= min_quiet_time { @skip_quiet_frames(plan) }
+}
+
+fn Stream.remove_played_frame(edit self, plan: Plan) {
   if not @can_play(plan) { return }
 
   plays_quiet = plan.skips_quiet and starts_quiet(@frame_to_play(plan), plan)
@@ -252,6 +255,12 @@ fn Stream.end_unheard_frame(edit self, plan: Plan) {
   @lead_in.forget_before_gap()
   (@had_seat, @quiet_time) = (false, 0s)
   if @has_frame(plan) { @move_to_lead_in(plan) }
+
+  @track_time_behind(plan)
+  if @is_overdue(plan) {
+    @detector.hear(@inbox.waiting()[..plan.frame_size])
+    @move_to_lead_in(plan)
+  }
 }
 
 fn Stream.move_to_lead_in(edit self, plan: Plan) {
