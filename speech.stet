@@ -61,6 +61,10 @@ const mains_blocks = 10
 const sustained_blocks = 4
 const score_blocks = 128
 
+// Speech is established after half a second. That mustn't be less than `background_blocks`, or a
+// new hum could interrupt before it became the background.
+const established_blocks = 50
+
 // No syllable goes on across a stall of this length, even on a bad line.
 const long_stall = 40ms
 
@@ -94,10 +98,10 @@ pub type Detector {
   since_speech: Duration = longest_pause,
   pub readonly score: Score = 0,
 
-  // The blocks that have been heard while speaking since the last pause, up to a limit.
+  // The blocks that have been heard while speaking since the last pause, up to half a second.
   speaking_blocks: Size = 0,
 
-  // Whether that speech has gone on for as long as it takes a new hum to become the background.
+  // Whether that speech has gone on for too long to be a noise that has just started.
   pub readonly is_established: Bool = false,
 }
   claim 0 <= @count * analysis_rate <= @phase < @sample_rate
@@ -131,9 +135,11 @@ pub fn Detector.hear(edit self, samples: [i16]) {
   for at, sample in samples {
     (phase, sum, count) = (phase + analysis_rate, sum + sample, count + 1)
     if phase >= @sample_rate {
+      // The meter takes a slice at a time, which keeps its work out of this loop.
       if (@filled + 1) % slice_size == 0 {
-        @meter.hear(samples[replace(edit metered, at + 1)..at + 1])
+        @meter.hear(samples[metered..at + 1])
         @meter.end_slice()
+        metered = at + 1
       }
 
       @filter(F32(sum) / F32(count))
@@ -166,7 +172,7 @@ pub fn Detector.stall(edit self, time: Duration) {
 
     // No syllable could be made out between stalls that keep coming, so short ones are left out.
     if is_bad_line and not is_long {
-      @pass_time(1ms)
+      @lengthen_gap(1ms)
     } else {
       for _ in 0..analysis_rate / 1000 { @filter(0.0) }
     }
@@ -180,63 +186,94 @@ pub fn Detector.after_stalling(self, time: Duration) -> Detector {
   detector
 }
 
-fn Detector.pass_time(edit self, time: Duration) {
-  @since_speech += time
-  if @since_speech >= word_gap { (@speaking_blocks, @is_established) = (0, false) }
-  if @activity() is :silent { @score = 0 }
-}
-
 // Favors the band around 600 Hz, where vowels are strongest, over mains hum and any DC offset.
 fn Detector.filter(edit self, input: F32) {
   @history[history_size - block_size + @filled] = input + @taps[0] - @taps[2] - @taps[3]
   @taps = [input, @taps[0], @taps[1], @taps[2]]
   @filled = (@filled + 1) % block_size
   if @filled == 0 {
-    @judge_block()
+    @record_power()
+    @end_block()
     @history.copy_items(block_size, 0, history_size - block_size)
   }
 }
 
-fn Detector.judge_block(edit self) {
-  power = energy(@history[max_period..]) / F32(window_size)
-  @powers.copy_items(1, 0, background_blocks - 1)
-  @powers[background_blocks - 1] = power
+fn Detector.end_block(edit self) {
   is_heard = @stall_time == 0s
   if is_heard {
     @meter.end_block()
     @since_stall += block_time
   }
 
-  // A syllable's first window may still be in the dip after the one before. With any more leeway, a
-  // hum could begin a syllable after a stall, and a key finish it.
-  leeway = if @voiced_blocks < window_blocks { window_blocks } else { 0 }
+  @judge_block()
+
+  // Neither a stall, nor the time that it takes to make out speech after one, lowers the score.
+  if @is_speech() or (is_heard and @since_stall > block_time * sustained_blocks) { @score_block() }
+
+  @time_gap()
+  if is_heard { @count_speaking_block() }
+  @establish()
+}
+
+fn Detector.record_power(edit self) {
+  @powers.copy_items(1, 0, background_blocks - 1)
+  @powers[background_blocks - 1] = energy(@history[max_period..]) / F32(window_size)
+}
+
+fn Detector.power(self) -> F32 { @powers[background_blocks - 1] }
+
+fn Detector.judge_block(edit self) {
+  @voiced_blocks = if @is_voiced() { min(@voiced_blocks + 1, sustained_blocks) } else { 0 }
+}
+
+// Whether the last block to be judged was speech.
+fn Detector.is_speech(self) -> Bool { @voiced_blocks == sustained_blocks }
+
+fn Detector.is_voiced(self) -> Bool {
+  power = @power()
 
   // A syllable may die away once it has counted as speech, but a ring does so from its start.
-  was_speech = @voiced_blocks == sustained_blocks
-  is_voiced = power >= min_power
+  was_speech = @is_speech()
+  power >= min_power
     and @powers.any(earlier => power >= earlier * min_power_over_background)
     and not is_steady(@powers)
-    and @meter.has_risen(leeway)
+    and @meter_agrees()
     and has_pitch(@history)
     and (was_speech or holds_level(@history))
     and (was_speech or not (is_too_deep(@history) or is_ringing(@history)))
-  @voiced_blocks = if is_voiced { min(@voiced_blocks + 1, sustained_blocks) } else { 0 }
+}
 
-  is_speech = @voiced_blocks == sustained_blocks
+fn Detector.meter_agrees(self) -> Bool {
+  // A syllable's first window may still be in the dip after the one before. With any more leeway, a
+  // hum could begin a syllable after a stall, and a key finish it.
+  leeway = if @voiced_blocks < window_blocks { window_blocks } else { 0 }
+  @meter.has_risen(leeway)
+}
 
-  // Neither a stall, nor the time that it takes to make out speech after one, lowers the score.
-  if is_speech or (is_heard and @since_stall > block_time * sustained_blocks) {
-    block_score = if is_speech { loudness(power) } else { 0 }
-    @score = (@score * (score_blocks - 1) + block_score) / score_blocks
+fn Detector.score_block(edit self) {
+  block_score = if @is_speech() { loudness(@power()) } else { 0 }
+  @score = (@score * (score_blocks - 1) + block_score) / score_blocks
+}
+
+fn Detector.time_gap(edit self) {
+  if @is_speech() { @since_speech = 0s } else { @lengthen_gap(block_time) }
+}
+
+fn Detector.lengthen_gap(edit self, time: Duration) {
+  @since_speech += time
+  if @since_speech >= word_gap { (@speaking_blocks, @is_established) = (0, false) }
+  if @activity() is :silent { @score = 0 }
+}
+
+fn Detector.count_speaking_block(edit self) {
+  if @activity() is :speaking {
+    @speaking_blocks = min(@speaking_blocks + 1, established_blocks)
   }
+}
 
-  if is_speech { @since_speech = 0s } else { @pass_time(block_time) }
-
-  if is_heard and @activity() is :speaking {
-    @speaking_blocks = min(@speaking_blocks + 1, background_blocks)
-  }
-
-  if is_speech and @speaking_blocks == background_blocks { @is_established = true }
+// The half second has to end in a syllable.
+fn Detector.establish(edit self) {
+  if @is_speech() and @speaking_blocks == established_blocks { @is_established = true }
 }
 
 // A deep voice has one pulse in some windows and two in others, so its level is compared over a
