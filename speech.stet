@@ -121,13 +121,7 @@ pub fn Detector.activity(self) -> Activity {
   if @since_speech < longest_pause { :pausing } else { :silent }
 }
 
-// Speech from before a stall can keep a seat, but can't win one.
-pub fn Detector.activity_for(self, has_seat: Bool) -> Activity {
-  has_spoken_since_stall = @stall_time == 0s and @since_speech < @since_stall
-  if has_seat or has_spoken_since_stall { @activity() } else { :silent }
-}
-
-// Takes in the stream's next samples.
+// Takes in the stream's next samples, which end any stall.
 pub fn Detector.hear(edit self, samples: [i16]) {
   if @stall_time > 0s { (@stall_time, @since_stall) = (0s, 0s) }
 
@@ -142,8 +136,9 @@ pub fn Detector.hear(edit self, samples: [i16]) {
         metered = at + 1
       }
 
-      @filter(F32(sum) / F32(count))
+      average = F32(sum) / F32(count)
       (phase, sum, count) = (phase - @sample_rate, 0, 0)
+      if @fill_block(average) { @end_heard_block() }
     }
   }
 
@@ -158,9 +153,28 @@ pub fn Detector.after_hearing(self, samples: [i16]) -> Detector {
   detector
 }
 
-// Lets some whole milliseconds pass without samples. A speaker's stall is judged as the silence
-// that it leaves, so it ends a syllable just as a pause does. But the meter doesn't hear that
-// silence, or a hum would stand out from it when it came back.
+fn Detector.end_heard_block(edit self) {
+  @meter.end_block()
+  @since_stall += block_time
+  @judge_block()
+  if @is_speech() or @has_recovered() { @score_block() }
+  @time_gap()
+  @count_speaking_block()
+  @establish()
+  @begin_block()
+}
+
+// Lets some whole milliseconds pass without samples. This is all that a stall does:
+// - It's judged as the silence that it leaves, so it ends a syllable and lengthens the gap in
+//   speech just as silence would. Once somebody is silent, there's nothing left to judge.
+// - On a bad line, a short stall only lengthens the gap, and the syllable runs on across it.
+//   Otherwise no syllable could be made out between stalls that keep coming.
+// - The meter doesn't hear it, or a hum would stand out from the silence when it came back. For the
+//   same reason, `meter_agrees` can't give more leeway: a hum could then begin a syllable after a
+//   stall, and a key finish it.
+// - It doesn't lower the score, and nor does the time that it takes to make out speech after it.
+// - It doesn't count toward the half second.
+// - Speech from before it can keep a seat, but can't win one.
 pub fn Detector.stall(edit self, time: Duration) {
   is_bad_line = @since_stall < word_gap
   for _ in 0..time.ms() {
@@ -170,11 +184,12 @@ pub fn Detector.stall(edit self, time: Duration) {
     if is_silent or is_long { @voiced_blocks = 0 }
     if is_silent { return }
 
-    // No syllable could be made out between stalls that keep coming, so short ones are left out.
     if is_bad_line and not is_long {
       @lengthen_gap(1ms)
     } else {
-      for _ in 0..analysis_rate / 1000 { @filter(0.0) }
+      for _ in 0..analysis_rate / 1000 {
+        if @fill_block(0.0) { @end_stalled_block() }
+      }
     }
   }
 }
@@ -186,33 +201,38 @@ pub fn Detector.after_stalling(self, time: Duration) -> Detector {
   detector
 }
 
-// Favors the band around 600 Hz, where vowels are strongest, over mains hum and any DC offset.
-fn Detector.filter(edit self, input: F32) {
+// The first blocks of a stall can still be speech, from the sound that's left in their window.
+fn Detector.end_stalled_block(edit self) {
+  @judge_block()
+  if @is_speech() { @score_block() }
+  @time_gap()
+  @establish()
+  @begin_block()
+}
+
+// Whether there has been time to make out speech since the last stall.
+fn Detector.has_recovered(self) -> Bool { @since_stall > block_time * sustained_blocks }
+
+// The activity that counts toward the floor.
+pub fn Detector.activity_for(self, has_seat: Bool) -> Activity {
+  has_spoken_since_stall = @stall_time == 0s and @since_speech < @since_stall
+  if has_seat or has_spoken_since_stall { @activity() } else { :silent }
+}
+
+// Adds a sample to the history, and returns whether its block is now full. The filter favors the
+// band around 600 Hz, where vowels are strongest, over mains hum and any DC offset.
+fn Detector.fill_block(edit self, input: F32) -> Bool {
   @history[history_size - block_size + @filled] = input + @taps[0] - @taps[2] - @taps[3]
   @taps = [input, @taps[0], @taps[1], @taps[2]]
   @filled = (@filled + 1) % block_size
-  if @filled == 0 {
-    @record_power()
-    @end_block()
-    @history.copy_items(block_size, 0, history_size - block_size)
-  }
+  if @filled > 0 { return false }
+
+  @record_power()
+  true
 }
 
-fn Detector.end_block(edit self) {
-  is_heard = @stall_time == 0s
-  if is_heard {
-    @meter.end_block()
-    @since_stall += block_time
-  }
-
-  @judge_block()
-
-  // Neither a stall, nor the time that it takes to make out speech after one, lowers the score.
-  if @is_speech() or (is_heard and @since_stall > block_time * sustained_blocks) { @score_block() }
-
-  @time_gap()
-  if is_heard { @count_speaking_block() }
-  @establish()
+fn Detector.begin_block(edit self) {
+  @history.copy_items(block_size, 0, history_size - block_size)
 }
 
 fn Detector.record_power(edit self) {
@@ -244,8 +264,8 @@ fn Detector.is_voiced(self) -> Bool {
 }
 
 fn Detector.meter_agrees(self) -> Bool {
-  // A syllable's first window may still be in the dip after the one before. With any more leeway, a
-  // hum could begin a syllable after a stall, and a key finish it.
+  // A syllable's first window may still be in the dip after the one before. `stall` says why the
+  // leeway ends there.
   leeway = if @voiced_blocks < window_blocks { window_blocks } else { 0 }
   @meter.has_risen(leeway)
 }
