@@ -137,7 +137,8 @@ pub fn Floor.remove(edit self, speaker: ParticipantId) {
   @seats.retain(seat => seat.speaker != speaker)
 }
 
-// Moves on to the next frame. A speaker with no bid has no audio to fade out, and goes at once.
+// Moves on to the next frame. A seat is kept only with a bid, so the mixer bids for everybody who
+// has one, even if they have nothing to play.
 pub fn Floor.advance(edit self, bids: [Bid]) {
   proved require bids.all_distinct(bid => bid.speaker)
 
@@ -206,7 +207,7 @@ pub fn Floor.advance(edit self, bids: [Bid]) {
   }
 }
 
-// Starts each fade from where it got to, and frees the seats that have nothing left to play.
+// Starts each fade from where it got to, and frees the seats that have faded out or have no bid.
 fn Floor.finish_frame(edit self, bids: [Bid]) {
   claim every seat in @seats {
     seat.fade.start == (old self).gain(seat.speaker)

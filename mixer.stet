@@ -11,7 +11,7 @@ import ./notice { Notice }
 import ./options { BadOption, Options, Plan }
 import ./sound { Fade, Mix, ParticipantId, Voice, faded, full_gain, gain_at, limited }
 import ./speech { Activity }
-import ./stream { Stream, has_begun, has_moved_on, is_tail, skips_only_quiet }
+import ./stream { Stream, first_frame, has_begun, has_moved_on, is_tail, skips_only_quiet }
 
 pub type RosterError = already_joined | not_joined
 
@@ -85,9 +85,11 @@ spec fn Mixer.unplayed(self, id: ParticipantId) -> [i16] {
   if @streams.get(id) is some(stream) { stream.unplayed() } else { [] }
 }
 
-spec fn Mixer.will_have_sound(self, id: ParticipantId) -> Bool {
-  @streams.get(id) is some(stream) and stream.will_have_sound(@plan)
+spec fn Mixer.playable(self, id: ParticipantId) -> [i16] {
+  if @streams.get(id) is some(stream) { stream.playable(@plan) } else { [] }
 }
+
+spec fn Mixer.frame_to_play(self, id: ParticipantId) -> [i16] { first_frame(@playable(id), @plan) }
 
 spec fn Mixer.has_frame(self, id: ParticipantId) -> Bool { @waiting(id).size >= @plan.frame_size }
 
@@ -169,8 +171,7 @@ spec fn Mixer.others_have_only_zeros(self, id: ParticipantId) -> Bool {
 // What a seat should add to sample `i` of a listener's next mix.
 spec fn Mixer.share(self, seat: Seat, listener: ParticipantId, i: Int) -> Int {
   if seat.speaker == listener or @is_muted(seat.speaker) { return 0 }
-  if not @will_have_sound(seat.speaker) { return 0 }
-  faded(@unplayed(seat.speaker).get(i) else 0, seat.fade, i)
+  faded(@frame_to_play(seat.speaker).get(i) else 0, seat.fade, i)
 }
 
 // Begins a meeting with nobody in it. Its first frame is due one frame's length after `now`.
@@ -398,20 +399,18 @@ export fn Mixer.pull(edit self, now: Duration) -> Frame? {
   claim every id: ParticipantId { is_tail(@unplayed(id), (old self).unplayed(id)) }
   claim if result is some(frame) {
     every id in frame.speakers {
-      if (old self).will_have_sound(id) {
-        skips_only_quiet((old self).unplayed(id), @unplayed(id), @plan)
-      } else {
-        @waiting(id) == (old self).waiting(id)
-      }
+      skips_only_quiet((old self).playable(id), @unplayed(id), @plan)
     }
+  }
+
+  claim every id: ParticipantId {
+    (old self).has_frame(id) or @waiting(id) == (old self).waiting(id)
   }
 
   // With a `lead_in_ms` of 0, a speaker's aren't skipped at all.
   claim if result is some(frame) and not @plan.skips_quiet {
     every id in frame.speakers {
-      if (old self).will_have_sound(id) {
-        @unplayed(id).size == (old self).unplayed(id).size - @plan.frame_size
-      }
+      @unplayed(id).size == (old self).playable(id).size - (old self).frame_to_play(id).size
     }
   }
 
@@ -472,13 +471,10 @@ export fn Mixer.pull(edit self, now: Duration) -> Frame? {
   @floor.advance(bids)
   mixes = @mixes()
 
-  // Scoring changed no input, so the mixes are of the samples that were unplayed at the call.
+  // Scoring changed no input, so the mixes are of the samples that were playable at the call.
   prove every seat in @floor.seats {
-    @will_have_sound(seat.speaker) == (old self).will_have_sound(seat.speaker)
+    @playable(seat.speaker) == (old self).playable(seat.speaker)
       and @is_muted(seat.speaker) == (old self).is_muted(seat.speaker)
-      and if @will_have_sound(seat.speaker) {
-        @unplayed(seat.speaker) == (old self).unplayed(seat.speaker)
-      }
   }
 
   prove every mix in mixes {
@@ -509,12 +505,8 @@ fn Mixer.begin_frame(edit self) {
     @waiting(id) == (old self).waiting(id)
       and @time_behind(id) == (old self).time_behind(id)
       and @is_flowing(id) == (old self).has_frame(id)
-      and @will_have_sound(id) == (old self).will_have_sound(id)
+      and @playable(id) == (old self).playable(id)
       and @will_bid(id) == (old self).will_bid(id)
-  }
-
-  claim every id: ParticipantId {
-    if @will_have_sound(id) { @unplayed(id) == (old self).unplayed(id) }
   }
 
   claim every id: ParticipantId {
@@ -589,12 +581,7 @@ fn Mixer.mixes(self) -> List<Mix> {
   prove every k, seat in @floor.seats {
     every i in 0..@plan.frame_size {
       not @is_muted(seat.speaker)
-        and voices[k].at(i)
-          == if @will_have_sound(seat.speaker) {
-            faded(@unplayed(seat.speaker).get(i) else 0, seat.fade, i)
-          } else {
-            0
-          }
+        and voices[k].at(i) == faded(@frame_to_play(seat.speaker).get(i) else 0, seat.fade, i)
     }
   }
 
@@ -605,10 +592,14 @@ fn Mixer.end_frame(edit self, speakers: [ParticipantId]) {
   proved require @gaps_are_marked()
   claim every id: ParticipantId { is_tail(@unplayed(id), (old self).unplayed(id)) }
   claim every id in speakers {
-    skips_only_quiet((old self).unplayed(id), @unplayed(id), @plan)
+    skips_only_quiet((old self).playable(id), @unplayed(id), @plan)
   }
 
   claim every id: ParticipantId { is_tail(@waiting(id), (old self).waiting(id)) }
+  claim every id: ParticipantId {
+    (old self).has_frame(id) or @waiting(id) == (old self).waiting(id)
+  }
+
   claim all_moved_on(old self, self, speakers)
   claim every id: ParticipantId { @is_flowing(id) == (old self).is_flowing(id) }
 

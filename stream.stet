@@ -38,6 +38,19 @@ pub type Stream {
 // All the samples that could still be played, in order.
 pub spec fn Stream.unplayed(self) -> [i16] { @lead_in.contents() + @inbox.contents() }
 
+// Those that will be left as the next frame begins. Only a speaker's lead-in outlasts a missed
+// frame.
+pub spec fn Stream.playable(self, plan: Plan) -> [i16] {
+  keeps_lead_in = @had_seat or @inbox.contents().size >= plan.frame_size
+  if keeps_lead_in { @unplayed() } else { @inbox.contents() }
+}
+
+// The frame that some samples begin with, which is empty if there isn't a whole one. So a speaker
+// with nothing to play has an empty frame, which adds silence and uses nothing up.
+pub spec fn first_frame(samples: [i16], plan: Plan) -> [i16] {
+  if samples.size >= plan.frame_size { samples[..plan.frame_size] } else { [] }
+}
+
 // Whether the lead-in is whole frames, and no longer than the plan allows.
 pub spec fn Stream.fits(self, plan: Plan) -> Bool {
   @lead_in.contents().size <= plan.lead_in_size
@@ -91,13 +104,6 @@ pub fn Stream.faded_frame(self, fade: Fade, plan: Plan) -> List<i16> {
 
 // Only a flowing stream is waited for, so a long stall holds the meeting up just once.
 pub fn Stream.is_awaited(self, plan: Plan) -> Bool { @is_flowing and not @has_frame(plan) }
-
-// Whether there will be anything to play in the next frame. Only a speaker's lead-in outlasts a
-// missed frame.
-pub spec fn Stream.will_have_sound(self, plan: Plan) -> Bool {
-  @inbox.contents().size >= plan.frame_size
-    or (@had_seat and @lead_in.contents().size >= plan.frame_size)
-}
 
 // The detector hears the frame that goes by, and never the lead-in.
 pub spec fn Stream.next_detector(self, plan: Plan) -> Detector {
@@ -158,7 +164,7 @@ pub spec fn has_moved_on(before: Stream, after: Stream, plan: Plan, has_seat: Bo
 // the lead-in, which a missed frame empties.
 spec fn has_gone_unheard(before: Stream, after: Stream, plan: Plan, is_overdue: Bool) -> Bool {
   waiting = before.inbox.contents().size
-  used = if waiting >= plan.frame_size { plan.frame_size } else { 0 }
+  used = first_frame(before.inbox.contents(), plan).size
   skipped = if is_overdue { plan.frame_size } else { 0 }
   unbroken = if used == 0 { 0 } else { before.lead_in.size_after_gap() + used + skipped }
   after.inbox.contents().size == waiting - used - skipped
@@ -166,27 +172,21 @@ spec fn has_gone_unheard(before: Stream, after: Stream, plan: Plan, is_overdue: 
     and after.quiet_time == 0s
 }
 
-// With the floor, one frame is played. Once 60 ms of quiet ones have been, the rest of that run is
-// skipped until the stream has caught up. With no frame to play, nothing is lost.
+// With the floor, the first frame is played. Once 60 ms of quiet ones have been, the rest of that
+// run is skipped until the stream has caught up.
 spec fn has_played(before: Stream, after: Stream, plan: Plan, is_overdue: Bool) -> Bool {
-  if not before.will_have_sound(plan) {
-    return after.inbox.contents() == before.inbox.contents()
-      and after.lead_in.contents().size == 0
-      and after.quiet_time == before.quiet_time
-  }
-
-  waiting = before.inbox.contents().size
-  used = if waiting >= plan.frame_size { plan.frame_size } else { 0 }
-  to_make_up = before.lead_in.contents().size + used - plan.frame_size
-  skippable = to_make_up + if is_overdue { waiting - used - plan.allowance_size } else { 0 }
+  playable = before.playable(plan)
+  left = playable.size - first_frame(playable, plan).size
+  used = first_frame(before.inbox.contents(), plan).size
+  waiting = before.inbox.contents().size - used
+  to_make_up = left - waiting
+  skippable = to_make_up + if is_overdue { waiting - plan.allowance_size } else { 0 }
   limit = if after.quiet_time >= 60ms { skippable } else { 0 }
-  skipped = before.unplayed().size - plan.frame_size - after.unplayed().size
+  skipped = left - after.unplayed().size
 
-  plays_quiet =
-    plan.skips_quiet and is_quiet(before.unplayed(), 0, plan.frame_size, plan.quiet_level)
   next_is_quiet = is_quiet(after.unplayed(), 0, plan.frame_size, plan.quiet_level)
   unbroken = if used == 0 { 0 } else { before.lead_in.size_after_gap() + used }
-  after.quiet_time == if plays_quiet { before.quiet_time + plan.frame_time } else { 0s }
+  after.quiet_time == quiet_time_after(before.quiet_time, playable, plan)
     and 0 <= skipped <= limit
     and skipped % plan.frame_size == 0
     and (skipped + plan.frame_size > limit or not next_is_quiet)
@@ -194,11 +194,16 @@ spec fn has_played(before: Stream, after: Stream, plan: Plan, is_overdue: Bool) 
     and after.lead_in.size_after_gap() == min(unbroken, after.lead_in.contents().size)
 }
 
-// Whether `after` is shorter than `before` by its first frame, if it has one, and otherwise only by
-// quiet samples.
+// A quiet frame lengthens a run of them, a louder one ends it, and an empty one does neither.
+spec fn quiet_time_after(quiet_time: Duration, playable: [i16], plan: Plan) -> Duration {
+  if first_frame(playable, plan).size == 0 { return quiet_time }
+  plays_quiet = plan.skips_quiet and is_quiet(playable, 0, plan.frame_size, plan.quiet_level)
+  if plays_quiet { quiet_time + plan.frame_time } else { 0s }
+}
+
+// Whether `after` is shorter than `before` by its first frame, and otherwise only by quiet samples.
 pub spec fn skips_only_quiet(before: [i16], after: [i16], plan: Plan) -> Bool {
-  if before.size < plan.frame_size { return after.size == before.size }
-  is_quiet(before, plan.frame_size, before.size - after.size, plan.quiet_level)
+  is_quiet(before, first_frame(before, plan).size, before.size - after.size, plan.quiet_level)
 }
 
 // Moves past the frame that was mixed, which `has_seat` is about. Part of a frame stays until the
@@ -207,7 +212,11 @@ pub fn Stream.end_frame(edit self, plan: Plan, has_seat: Bool) {
   proved require @fits(plan) and (@has_frame(plan) or @lead_in.size_after_gap() == 0)
   claim is_tail(@inbox.contents(), (old @inbox).contents())
   claim is_tail(@unplayed(), (old self).unplayed())
-  claim if has_seat { skips_only_quiet((old self).unplayed(), @unplayed(), plan) }
+  claim (old self).has_frame(plan) or @inbox.contents() == (old @inbox).contents()
+  claim if has_seat {
+    skips_only_quiet((old self).playable(plan), @unplayed(), plan)
+  }
+
   claim has_moved_on(old self, self, plan, has_seat)
   claim @fits(plan)
 
