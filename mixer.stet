@@ -13,7 +13,9 @@ import ./notice { Notice }
 import ./options { BadOption, Options, Plan }
 import ./sound { Fade, Mix, ParticipantId, Voice, faded, full_gain, gain_at, limited }
 import ./speech { Activity }
-import ./stream { Stream, first_frame, has_begun, has_moved_on, is_tail, skips_only_quiet }
+import ./stream {
+  Stream, first_frame, has_begun, has_moved_on, is_tail, skips_nothing, skips_only_quiet,
+}
 
 pub type RosterError = already_joined | not_joined
 
@@ -207,73 +209,74 @@ export fn Mixer.ready_at(self) -> Duration {
 
 // Returns the next frame, if it's ready. Several can be, so call this until it returns none.
 export fn Mixer.pull(edit self, now: Duration) -> Frame? {
-  // A mix is the sum of the other speakers who aren't muted, and has nothing else in it.
+  // The numbered rules are those of NOTES.md. Rules 7 and 12 to 15 are only tested.
+
+  // Rules 1 and 2: a mix is the sum of the other speakers who aren't muted, so there's no echo.
+  claim if result is some(frame) { (old self).mixes_add_up(frame.mixes, @floor.seats) }
+  claim if result is some(frame) { (old self).has_no_echo(frame.mixes) }
+
+  // Rule 3: every participant gets one mix, and all are the same size.
   claim if result is some(frame) {
-    every mix in frame.mixes {
-      every i in 0..mix.samples.size {
-        mix.samples[i] == limited(@floor.seats.sum(seat => (old self).share(seat, mix.listener, i)))
-      }
-    }
+    frame.mixes.map(mix => mix.listener) == (old @streams).keys()
+      and frame.mixes.all(mix => mix.samples.size == @plan.frame_size)
   }
 
-  // So there's no echo: if nobody else has anything to say, a listener hears only silence.
+  // Rule 4: a frame is never early, and never later than the allowance. Delays don't add up, since
+  // when a frame is due doesn't depend on when the last was pulled. Somebody who misses a frame
+  // isn't waited for again until they've supplied one.
+  claim if now < old @due { result is none }
+  claim if now >= old @due + @plan.allowance { result is not none }
+  claim (result is none) == (now < (old self).ready_at())
+  claim if result is none { identical(self, old self) } else { @due == old @due + @plan.frame_time }
+  claim if result is not none {
+    every id: ParticipantId { @is_flowing(id) == (old self).has_frame(id) }
+  }
+
+  // Rule 5: there are no more speakers than the limit, counting those who are fading.
   claim if result is some(frame) {
-    every mix in frame.mixes {
-      every i in 0..mix.samples.size {
-        if (old self).others_have_only_zeros(mix.listener) { mix.samples[i] == 0 }
-      }
+    frame.speakers == @floor.seats.map(seat => seat.speaker)
+      and frame.speakers.size <= @plan.max_speakers
+  }
+
+  // Rule 6: the notices tell exactly who has a seat.
+  claim if result is some(frame) {
+    @announced == frame.speakers and notice.are_exact(frame.notices, old @announced, frame.speakers)
+  }
+
+  claim if result is some(frame) { notice.are_in_order(frame.notices) }
+
+  // Rule 8: samples only leave a stream, oldest first. Those that were played have left, by the
+  // claim for rule 9, so none is repeated.
+  claim every id: ParticipantId { is_tail(@waiting(id), (old self).waiting(id)) }
+  claim every id: ParticipantId { is_tail(@unplayed(id), (old self).unplayed(id)) }
+
+  // Rule 9: a speaker loses the frame that was played, and otherwise only quiet ones. With a
+  // `lead_in_ms` of 0, not even those are skipped.
+  claim if result is some(frame) {
+    every id in frame.speakers {
+      skips_only_quiet((old self).playable(id), @unplayed(id), @plan)
     }
   }
 
-  // A free seat goes to somebody who is speaking, and to nobody else.
-  claim if result is not none {
-    every id: ParticipantId {
-      is_fair_to(id, (old self).next_activity(id), old @floor, @floor)
-    }
+  claim if result is some(frame) and not @plan.skips_quiet {
+    every id in frame.speakers { skips_nothing((old self).playable(id), @unplayed(id), @plan) }
   }
 
-  // Only other speech can keep a speaker from being heard, for longer than a fade takes.
-  claim if result is not none {
-    every id: ParticipantId {
-      @floor.puts_speech_first(id, (old self).next_activity(id), (old self).speaking_count())
-    }
+  // Rule 10: a lead-in makes nobody later than was asked for, and never grows during a turn.
+  claim every id: ParticipantId { @lead_in(id).size <= @plan.lead_in_size }
+  claim if result is some(frame) {
+    every id in frame.speakers { @lead_in(id).size <= (old self).lead_in(id).size }
   }
 
-  // Nobody's turn is cut short unless another wants the seat, and nobody who is speaking is cut
-  // off by a sound that has only just begun.
-  claim every id: ParticipantId {
-    if (old @floor).is_up(id) and (old self).next_activity(id) is not :silent {
-      @floor.is_up(id) or any rival: ParticipantId { (old self).may_displace(rival, id) }
-    }
-  }
+  // Rule 11: a chair who has the floor and is speaking never gives way.
+  claim if result is not none { speaking_chairs_stay(old self, @floor) }
 
-  // A chair who has the floor and is speaking never gives way.
-  claim if result is not none {
-    every id: ParticipantId {
-      if (old @floor).has_seat(id) and (old self).is_speaking_chair(id) { @floor.is_up(id) }
-    }
-  }
-
-  // After half a second, a chair waits only for a fade, or while speaking chairs have every seat.
-  claim if result is not none {
-    every id: ParticipantId {
-      if (old self).may_break_in(id) and not @floor.is_up(id) {
-        @floor.awaits_fade(id)
-          or every seat in @floor.seats { (old self).is_speaking_chair(seat.speaker) }
-      }
-    }
-  }
-
-  // While they wait, nobody but a chair starts a turn.
-  claim if result is not none {
-    every id: ParticipantId {
-      if (old self).may_break_in(id) and not @floor.is_up(id) {
-        every seat in @floor.seats {
-          seat.fade.start > 0 or (old self).is_speaking_chair(seat.speaker)
-        }
-      }
-    }
-  }
+  // Who else has the floor.
+  claim if result is not none { free_seats_go_to_speech(old self, @floor) }
+  claim if result is not none { speech_comes_first(old self, @floor) }
+  claim only_rivals_cut_turns_short(old self, @floor)
+  claim if result is not none { chairs_break_in(old self, @floor) }
+  claim if result is not none { waiting_chairs_come_first(old self, @floor) }
 
   // A gain starts at zero and never jumps, and nobody is cut off without a fade, even in a
   // stall. `fade_ends_in_time` carries this over a run of frames.
@@ -284,69 +287,13 @@ export fn Mixer.pull(edit self, now: Duration) -> Frame? {
     }
   }
 
-  // Samples only leave a stream, oldest first. Those that were played have left, so none is
-  // repeated, and any others that a speaker loses are quiet. Part of a frame waits for the rest.
-  claim every id: ParticipantId { is_tail(@waiting(id), (old self).waiting(id)) }
-  claim every id: ParticipantId { is_tail(@unplayed(id), (old self).unplayed(id)) }
-  claim if result is some(frame) {
-    every id in frame.speakers {
-      skips_only_quiet((old self).playable(id), @unplayed(id), @plan)
-    }
-  }
-
-  claim every id: ParticipantId {
-    (old self).has_frame(id) or @waiting(id) == (old self).waiting(id)
-  }
-
-  // With a `lead_in_ms` of 0, a speaker's aren't skipped at all.
-  claim if result is some(frame) and not @plan.skips_quiet {
-    every id in frame.speakers {
-      @unplayed(id).size == (old self).playable(id).size - (old self).frame_to_play(id).size
-    }
-  }
-
-  // A lead-in makes nobody later than was asked for, and never grows during a turn.
-  claim every id: ParticipantId { @lead_in(id).size <= @plan.lead_in_size }
-  claim if result is some(frame) {
-    every id in frame.speakers { @lead_in(id).size <= (old self).lead_in(id).size }
-  }
-
-  // Everybody gives up a frame, and more only while they're catching up.
+  // Everybody gives up a frame, and more only while they're catching up. That never costs them part
+  // of a frame, or the samples that cover their next delay.
   claim if result is some(frame) { all_moved_on(old self, self, frame.speakers) }
-
-  // So catching up never costs somebody the samples that cover their next delay.
+  claim partial_frames_wait(old self, self)
   claim every id: ParticipantId {
     @waiting(id).size >= min((old self).waiting(id).size - @plan.frame_size, @plan.allowance_size)
   }
-
-  // Every participant gets one mix, and all are the same size.
-  claim if result is some(frame) {
-    frame.mixes.map(mix => mix.listener) == (old @streams).keys()
-      and frame.mixes.all(mix => mix.samples.size == @plan.frame_size)
-  }
-
-  claim if result is some(frame) {
-    frame.speakers == @floor.seats.map(seat => seat.speaker)
-      and frame.speakers.size <= @plan.max_speakers
-  }
-
-  // A frame is never early, and never later than the allowance. Delays don't add up, since when a
-  // frame is due doesn't depend on when the last was pulled.
-  claim if now < old @due { result is none }
-  claim if now >= old @due + @plan.allowance { result is not none }
-  claim (result is none) == (now < (old self).ready_at())
-  claim if result is none { identical(self, old self) } else { @due == old @due + @plan.frame_time }
-
-  // Somebody who misses a frame isn't waited for again until they've supplied one.
-  claim if result is not none {
-    every id: ParticipantId { @is_flowing(id) == (old self).has_frame(id) }
-  }
-
-  claim if result is some(frame) {
-    @announced == frame.speakers and notice.are_exact(frame.notices, old @announced, frame.speakers)
-  }
-
-  claim if result is some(frame) { notice.are_in_order(frame.notices) }
 
   if now < @due or now < @ready_at() { return none }
 
@@ -487,10 +434,7 @@ fn Mixer.end_frame(edit self, speakers: [ParticipantId]) {
   }
 
   claim every id: ParticipantId { is_tail(@waiting(id), (old self).waiting(id)) }
-  claim every id: ParticipantId {
-    (old self).has_frame(id) or @waiting(id) == (old self).waiting(id)
-  }
-
+  claim partial_frames_wait(old self, self)
   claim all_moved_on(old self, self, speakers)
   claim every id: ParticipantId { @is_flowing(id) == (old self).is_flowing(id) }
 

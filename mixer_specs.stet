@@ -87,11 +87,67 @@ spec fn Mixer.speaking_count(self) -> Int {
   @streams.keys().count(id => @next_activity(id) is :speaking)
 }
 
+// A free seat goes to somebody who is speaking, and to nobody else.
+spec fn free_seats_go_to_speech(before: Mixer, after: Floor) -> Bool {
+  every id: ParticipantId {
+    is_fair_to(id, before.next_activity(id), before.floor, after)
+  }
+}
+
+// Only other speech can keep a speaker from being heard, for longer than a fade takes.
+spec fn speech_comes_first(before: Mixer, after: Floor) -> Bool {
+  every id: ParticipantId {
+    after.puts_speech_first(id, before.next_activity(id), before.speaking_count())
+  }
+}
+
+// Nobody's turn is cut short unless another wants the seat, and nobody who is speaking is cut off
+// by a sound that has only just begun.
+spec fn only_rivals_cut_turns_short(before: Mixer, after: Floor) -> Bool {
+  every id: ParticipantId {
+    if before.floor.is_up(id) and before.next_activity(id) is not :silent {
+      after.is_up(id) or any rival: ParticipantId { before.may_displace(rival, id) }
+    }
+  }
+}
+
+spec fn speaking_chairs_stay(before: Mixer, after: Floor) -> Bool {
+  every id: ParticipantId {
+    if before.floor.has_seat(id) and before.is_speaking_chair(id) { after.is_up(id) }
+  }
+}
+
+// After half a second, a chair waits only for a fade, or while speaking chairs have every seat.
+spec fn chairs_break_in(before: Mixer, after: Floor) -> Bool {
+  every id: ParticipantId {
+    if before.may_break_in(id) and not after.is_up(id) {
+      after.awaits_fade(id) or every seat in after.seats { before.is_speaking_chair(seat.speaker) }
+    }
+  }
+}
+
+// While they wait, nobody but a chair starts a turn.
+spec fn waiting_chairs_come_first(before: Mixer, after: Floor) -> Bool {
+  every id: ParticipantId {
+    if before.may_break_in(id) and not after.is_up(id) {
+      every seat in after.seats {
+        seat.fade.start > 0 or before.is_speaking_chair(seat.speaker)
+      }
+    }
+  }
+}
+
 spec fn all_moved_on(before: Mixer, after: Mixer, speakers: [ParticipantId]) -> Bool {
   every id: ParticipantId {
     if before.streams.get(id) is some(earlier) and after.streams.get(id) is some(later) {
       has_moved_on(earlier, later, before.plan, speakers.has(id))
     }
+  }
+}
+
+spec fn partial_frames_wait(before: Mixer, after: Mixer) -> Bool {
+  every id: ParticipantId {
+    before.has_frame(id) or after.waiting(id) == before.waiting(id)
   }
 }
 
@@ -111,6 +167,24 @@ spec fn Mixer.others_have_only_zeros(self, id: ParticipantId) -> Bool {
 spec fn Mixer.share(self, seat: Seat, listener: ParticipantId, i: Int) -> Int {
   if seat.speaker == listener or @is_muted(seat.speaker) { return 0 }
   faded(@frame_to_play(seat.speaker).get(i) else 0, seat.fade, i)
+}
+
+// Whether each mix is the sum of these seats' shares, and has nothing else in it.
+spec fn Mixer.mixes_add_up(self, mixes: [Mix], seats: [Seat]) -> Bool {
+  every mix in mixes {
+    every i in 0..mix.samples.size {
+      mix.samples[i] == limited(seats.sum(seat => @share(seat, mix.listener, i)))
+    }
+  }
+}
+
+// If nobody else has anything to say, a listener hears only silence.
+spec fn Mixer.has_no_echo(self, mixes: [Mix]) -> Bool {
+  every mix in mixes {
+    every i in 0..mix.samples.size {
+      if @others_have_only_zeros(mix.listener) { mix.samples[i] == 0 }
+    }
+  }
 }
 
 proof fn zeros_add_nothing(mixer: Mixer, seats: [Seat], listener: ParticipantId, i: Int) {

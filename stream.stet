@@ -206,6 +206,10 @@ pub spec fn skips_only_quiet(before: [i16], after: [i16], plan: Plan) -> Bool {
   is_quiet(before, first_frame(before, plan).size, before.size - after.size, plan.quiet_level)
 }
 
+pub spec fn skips_nothing(before: [i16], after: [i16], plan: Plan) -> Bool {
+  after.size == before.size - first_frame(before, plan).size
+}
+
 // Moves past the frame that was mixed, which `has_seat` is about. Part of a frame stays until the
 // rest of it arrives.
 pub fn Stream.end_frame(edit self, plan: Plan, has_seat: Bool) {
