@@ -162,7 +162,7 @@ These rules hold for any samples and any order of calls.
 
 **The lowest voice that the library is made for is 70 Hz.** From there up, pitch makes little difference to getting or keeping the floor.
 
-Keys that ring for long can still pass for speech, and then hold a free seat for a second. In made-up uneven typing, that's rare when a ring falls by 1/e in 10 ms, and happens about once in ten minutes at 20 ms and once a minute at 30 ms. At 50 ms, a typist holds a seat a third of the time, and can interrupt a faint speaker. A room's echo makes it likelier. A hum that keeps cutting out, or that beats or rumbles at about 150 Hz or more, can also hold a seat and interrupt a quiet speaker.
+Keys that ring for long can still pass for speech, and then hold a free seat for a second. In made-up uneven typing, that's rare when a ring falls by 1/e in 10 ms, and happens about once in ten minutes at 20 ms and once a minute at 30 ms. At 50 ms, a typist holds a seat a third of the time, and can interrupt a faint speaker. A room's echo makes it likelier. A hum that keeps cutting out, or that beats or rumbles at about 150 Hz or more, can also hold a seat and interrupt a faint speaker.
 
 A chair needs no score to break in, so from a chair's microphone those noises can interrupt even a strong speaker. So can a hum of about 65 Hz or more that starts within 300 ms of the chair's last word, or that takes a second or two to come up, as a fan's does, for up to 0.8 s.
 
