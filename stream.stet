@@ -285,6 +285,9 @@ fn Stream.move_to_lead_in(edit self, plan: Plan) {
 
 // Skips quiet frames for as long as the stream is late, making up its lead-in first.
 fn Stream.skip_quiet_frames(edit self, plan: Plan) {
+  // Without this, `end_frame` takes a long search.
+  claim if (old self).fits(plan) { @fits(plan) }
+
   while starts_quiet(@lead_in.samples(), plan) {
     invariant lacks_only_quiet_frames(@lead_in.contents(), (old @lead_in).contents(), plan)
     invariant @lead_in.size_after_gap()
